@@ -1,0 +1,85 @@
+// The ways to one goal from everywhere that can reach it.
+import ./ground { Heading, Spot, height, width }
+
+const straight_headings = [Heading.north, Heading.east, Heading.south, Heading.west]
+
+// A number of straight steps for each spot, by x and then y.
+type StepCounts = [[Size?; height]; width]
+
+// `steps` is none where the goal can't be reached.
+pub type Routes { pub readonly goal: Spot, steps: StepCounts }
+  claim every spot: Spot { leads_to_goal(@steps, @goal, spot) }
+
+spec fn is_closer(steps: StepCounts, next: Spot?, than: Int) -> Bool {
+  next is some(spot) and steps[spot.x][spot.y] is some(count) and count < than
+}
+
+// A spot that has a count is the goal, or is beside one that's closer to it.
+spec fn leads_to_goal(steps: StepCounts, goal: Spot, spot: Spot) -> Bool {
+  if steps[spot.x][spot.y] is some(count) {
+    spot == goal
+      or is_closer(steps, spot.neighbor(:north), count)
+      or is_closer(steps, spot.neighbor(:east), count)
+      or is_closer(steps, spot.neighbor(:south), count)
+      or is_closer(steps, spot.neighbor(:west), count)
+  } else {
+    true
+  }
+}
+
+// Searches breadth first from the goal, over the spots that are clear.
+pub fn Routes.to(goal: Spot, is_clear: fn(Spot) -> Bool) -> Routes {
+  claim result.goal == goal and result.has(goal)
+
+  var steps: StepCounts = [[none; height]; width]
+  steps[goal.x][goal.y] = 0
+  var queue = Deque<Spot>()
+  queue.push_back(goal)
+
+  while queue.pop_front() is some(from) {
+    invariant steps[goal.x][goal.y] is not none
+    invariant every spot: Spot { leads_to_goal(steps, goal, spot) }
+
+    count = steps[from.x][from.y] else panic("a spot is counted before it's queued")
+    for heading in straight_headings {
+      invariant steps[goal.x][goal.y] is not none and steps[from.x][from.y] == count
+      invariant every spot: Spot { leads_to_goal(steps, goal, spot) }
+
+      next = from.neighbor(heading) else continue
+      if steps[next.x][next.y] is none and is_clear(next) {
+        steps[next.x][next.y] = count + 1
+        queue.push_back(next)
+      }
+    }
+  }
+
+  Routes { goal, steps }
+}
+
+pub fn Routes.steps_from(self, spot: Spot) -> Size? { @steps[spot.x][spot.y] }
+
+pub fn Routes.has(self, spot: Spot) -> Bool { @steps_from(spot) is not none }
+
+// Returns the heading that gains the most, or none at the goal or where there's no way to it.
+pub fn Routes.heading_from(self, spot: Spot) -> Heading? {
+  claim (result is not none) == (@has(spot) and spot != @goal)
+  claim if result is some(heading) {
+    spot.neighbor(heading) is some(next)
+      and @steps_from(next) is some(after)
+      and @steps_from(spot) is some(before)
+      and after < before
+  }
+
+  if spot == @goal { return none }
+  var fewest = try @steps_from(spot)
+  var best: Heading? = none
+  for heading in Heading.all {
+    if spot.neighbor(heading) is some(next)
+        and @steps_from(next) is some(count)
+        and count < fewest {
+      (fewest, best) = (count, heading)
+    }
+  }
+
+  best
+}
