@@ -1,0 +1,131 @@
+// The park: its obstacles, the owner's blanket, and the ground that dogs and balls can be on.
+import random
+import ./ground { Heading, Spot, height }
+import ./routes { Routes }
+
+// The middle of the owner's blanket.
+pub const home = Spot { x: 191, y: 18 }
+const blanket_half_width = 8
+const blanket_half_height = 7
+
+// Each strip of the park between these gets one obstacle, which leaves both ends clear.
+const first_obstacle_x = 52
+const last_obstacle_x = 168
+const strip_width = 13
+
+pub table Shape | half_width: Int | half_height: Int | is_round: Bool {
+  tree          | 4               | 4                | true
+  fountain      | 6               | 5                | true
+  hedge         | 1               | 6                | false
+  bench         | 5               | 1                | false
+}
+
+pub data Obstacle { shape: Shape, center: Spot }
+
+pub fn Obstacle.covers(self, spot: Spot) -> Bool {
+  (dx, dy) = (spot.x - @center.x, spot.y - @center.y)
+  if dx.abs() > @shape.half_width or dy.abs() > @shape.half_height { return false }
+
+  (across, down) = (2 * @shape.half_width + 1, 2 * @shape.half_height + 1)
+  not @shape.is_round or (2 * dx * down).pow(2) + (2 * dy * across).pow(2) <= (across * down).pow(2)
+}
+
+pub fn is_on_blanket(spot: Spot) -> Bool {
+  (spot.x - home.x).abs() <= blanket_half_width and (spot.y - home.y).abs() <= blanket_half_height
+}
+
+// The routes are frozen because the whole game is copied at each event.
+pub type Park { pub readonly obstacles: List<Obstacle>, ways_home: Frozen<Routes> }
+  claim @ways_home.goal == home and @ways_home.has(home)
+
+pub fn Park.new(take obstacles: List<Obstacle>) -> Park {
+  ways_home = Routes.to(home, spot => not obstacles.any(obstacle => obstacle.covers(spot)))
+  Park { obstacles, ways_home: Frozen.of(ways_home) }
+}
+
+pub fn Park.random(edit rng: random.Rng) -> Park {
+  var obstacles = List<Obstacle>()
+  for x in first_obstacle_x..last_obstacle_x by strip_width {
+    center = Spot { x: x + rng.between(-2, 2), y: rng.between(3, height - 4) }
+    obstacles.push(Obstacle { shape: Shape.all[rng.below(Shape.all.size)], center })
+  }
+
+  Park.new(obstacles)
+}
+
+// Open ground is what can be walked to from home. A pocket that obstacles seal off isn't open.
+pub fn Park.is_open(self, spot: Spot) -> Bool { @ways_home.has(spot) }
+
+// Returns where one step leads, or none if it's blocked. Dogs and balls all move by this.
+pub fn Park.step(self, from: Spot, heading: Heading) -> Spot? {
+  claim if result is some(next) { @is_open(next) }
+  claim if from.neighbor(heading) is some(next) and @is_open(next) { result == next }
+
+  next = try from.neighbor(heading)
+  if @is_open(next) { next } else { none }
+}
+
+// Returns the open spot that's closest to this one.
+pub fn Park.open_spot_near(self, wanted: Spot) -> Spot {
+  claim @is_open(result)
+
+  if @is_open(wanted) { return wanted }
+  var best = home
+  for x in 0..ground.width {
+    for y in 0..height {
+      spot = Spot { x, y }
+      if @is_open(spot) and spot.squared_distance(wanted) < best.squared_distance(wanted) {
+        best = spot
+      }
+    }
+  }
+
+  best
+}
+
+// Where these steps lead, or none if one of them is blocked.
+spec fn walk(park: Park, from: Spot, steps: [Heading]) -> Spot? {
+  first = steps.first() else return from
+  walk(park, try park.step(from, first), steps[1..])
+}
+
+spec fn reversed(heading: Heading) -> Heading { Heading.all[(Int(heading) + 4) % 8] }
+
+// The steps from one open spot to another, by way of home.
+spec fn way(park: Park, from: Spot, to: Spot) -> [Heading] {
+  decreases (park.ways_home.steps_from(from) else 0) + (park.ways_home.steps_from(to) else 0)
+
+  if park.ways_home.heading_from(from) is some(heading) and from.neighbor(heading) is some(next) {
+    [heading] + way(park, next, to)
+  } else if park.ways_home.heading_from(to) is some(heading)
+      and to.neighbor(heading) is some(next) {
+    way(park, from, next) + [reversed(heading)]
+  } else {
+    []
+  }
+}
+
+proof fn one_more_step(park: Park, from: Spot, steps: [Heading], last: Heading) {
+  claim if walk(park, from, steps) is some(end) {
+    walk(park, from, steps + [last]) == park.step(end, last)
+  }
+
+  if steps.first() is some(first) and park.step(from, first) is some(next) {
+    one_more_step(park, next, steps[1..], last)
+  }
+}
+
+// In any park, every open spot can be walked to from every other.
+pub proof fn open_ground_is_connected(park: Park, from: Spot, to: Spot) {
+  require park.is_open(from) and park.is_open(to)
+  claim walk(park, from, way(park, from, to)) == to
+  decreases (park.ways_home.steps_from(from) else 0) + (park.ways_home.steps_from(to) else 0)
+
+  if park.ways_home.heading_from(from) is some(heading) and from.neighbor(heading) is some(next) {
+    open_ground_is_connected(park, next, to)
+  } else if park.ways_home.heading_from(to) is some(heading)
+      and to.neighbor(heading) is some(next) {
+    open_ground_is_connected(park, from, next)
+    one_more_step(park, from, way(park, from, next), reversed(heading))
+  }
+}
