@@ -1,0 +1,32 @@
+// Time and speed. Everything moves a spot at a time, so nothing can jump over an obstacle.
+import ./ground { Heading }
+
+pub const ticks_per_second = 40
+
+// In thousandths of a spot per tick.
+pub type Speed = Int where 0 <= it <= straight_step
+
+const straight_step = 1000
+const diagonal_step = 1414
+
+// The progress that a dog or a ball has made toward its next spot.
+pub data Stride { progress: Int = 0 }
+
+// Adds a tick's progress, and returns true if that completes a step.
+pub fn Stride.advance(edit self, speed: Speed, heading: Heading) -> Bool {
+  length = if heading.is_diagonal() { diagonal_step } else { straight_step }
+  @progress += speed
+  if @progress < length { return false }
+  @progress -= length
+  true
+}
+
+test "a diagonal run is no faster than a straight one" {
+  (heading, expected) = each((Heading.east, 50), (Heading.south_east, 35))
+  var stride = Stride {}, steps = 0
+  for _ in 0..100 {
+    if stride.advance(500, heading) { steps += 1 }
+  }
+
+  expect steps == expected
+}
