@@ -1,0 +1,54 @@
+// She runs east along the row that leads to the blanket, with these balls in her way.
+fn running_from(x: ground.X, balls: [(Ball, ground.X)]) -> Outing {
+  var outing = Outing.new(Setup {
+    park: Park.new([]),
+    start: Spot { x, y: 18 },
+    balls: balls.map(((ball, at)) => (ball, Spot { x: at, y: 18 })),
+  })
+
+  outing.steer(:east)
+  outing
+}
+
+fn three_in_a_row() -> Outing {
+  running_from(0, [(:tennis, 5), (:sponge, 10), (:football, 15)])
+}
+
+fn Outing.wait(edit self, ticks: Int) {
+  for _ in 0..ticks { @tick() }
+}
+
+test "a third ball pops the first out ahead of her" {
+  var outing = three_in_a_row()
+  outing.wait(30)
+  expect outing.mouth.held == [:tennis, :sponge]
+  outing.wait(15)
+  expect outing.mouth.held == [:sponge, :football]
+  expect outing.loose is [popped]
+    and popped.ball == :tennis
+    and popped.spot.x > outing.retriever.spot.x
+    and popped.spot.y == 18
+}
+
+test "a ball pops out whichever way she's running" {
+  (heading, start) = (each(Heading.all), Spot { x: 50, y: 18 })
+  var outing =
+    Outing.new(Setup { park: Park.new([]), start, balls: Ball.all.map(ball => (ball, start)) })
+  outing.steer(heading)
+  outing.wait(10)
+  [popped] = outing.loose else panic("one ball is out")
+  expect (popped.spot.x - 50).sign() == heading.dx and (popped.spot.y - 18).sign() == heading.dy
+}
+
+test "a straight run over an empty lawn juggles all three home" {
+  var outing = three_in_a_row()
+  outing.wait(600)
+  expect outing.is_every_ball_home() and outing.mouth.held.is_empty()
+}
+
+test "she keeps her mouthful while a ball is left behind" {
+  var outing = running_from(170, [(:tennis, 175), (:sponge, 178), (:football, 15)])
+  outing.wait(200)
+  expect is_on_blanket(outing.retriever.spot)
+  expect outing.home.is_empty() and outing.mouth.held == [:tennis, :sponge]
+}
