@@ -5,8 +5,10 @@ import ./mouth { Mouth }
 import ./park { Park, is_on_blanket }
 import ./retriever { Retriever }
 
-// Where everything starts.
-pub data Setup { park: Park, start: Spot, balls: List<(Ball, Spot)> }
+// Where everything starts, and how long it is until the last whistle.
+pub data Setup { park: Park, start: Spot, balls: List<(Ball, Spot)>, ticks: Size }
+
+pub data Score { longest_juggle: Size = 0, balls_home: Size = 0 }
 
 pub type Outing {
   pub readonly park: Park,
@@ -15,10 +17,14 @@ pub type Outing {
   pub readonly mouth: Mouth,
   pub readonly loose: List<Loose>,
   pub readonly home: List<Ball> = [],
+  pub readonly ticks_left: Size,
+  pub readonly juggle: Size = 0,  // The pops since there was last no ball rolling.
+  longest_juggle: Size = 0,
 }
   // She and the balls are on open ground, all of which is connected.
   claim @park.is_open(@retriever.spot)
   claim every loose in @loose { @park.is_open(loose.spot) }
+  claim @juggle <= @longest_juggle
   // Every ball of the collection is in exactly one place.
   claim every kind: Ball {
     @collection.count(ball => ball == kind)
@@ -35,6 +41,7 @@ pub fn Outing.new(setup: Setup) -> Outing {
     retriever: Retriever.new(setup.park.open_spot_near(setup.start)),
     mouth: Mouth.new(),
     loose: setup.balls.map(((ball, spot)) => Loose.lying(ball, setup.park.open_spot_near(spot))),
+    ticks_left: setup.ticks,
   }
 }
 
@@ -44,22 +51,45 @@ pub fn Outing.sit(edit self) { @retriever.sit() }
 
 pub fn Outing.is_every_ball_home(self) -> Bool { @home.size == @collection.size }
 
-pub fn Outing.tick(edit self) {
-  @retriever.run(@park)
-  for edit loose in @loose { loose.roll(@park) }
-  @grab_loose_ball()
-  @gather_on_blanket()
-  if @loose.is_empty() { @hand_over_mouthful() }
+pub fn Outing.is_over(self) -> Bool { @ticks_left == 0 or @is_every_ball_home() }
+
+pub fn Outing.score(self) -> Score {
+  Score { longest_juggle: @longest_juggle, balls_home: @home.size }
 }
 
-fn Outing.grab_loose_ball(edit self) {
+pub fn Outing.tick(edit self) {
+  // The last whistle always comes, and nothing happens after it.
+  claim if old @ticks_left == 0 { identical(self, old self) }
+  claim if not (old self).is_over() { @ticks_left == old @ticks_left - 1 }
+
+  // The score never goes down.
+  claim @score().balls_home >= (old self).score().balls_home
+  claim @score().longest_juggle >= (old self).score().longest_juggle
+
+  if @is_over() { return }
+  @ticks_left -= 1
+  @retriever.run(@park)
+  for edit loose in @loose { loose.roll(@park) }
+  if not @loose.any(loose => loose.is_rolling()) { @juggle = 0 }
+  @grab_ball_in_reach()
+  @gather_on_blanket()
+
+  // She won't let go while a ball is still out, until the last whistle makes her.
+  if @home.size + @mouth.held.size == @collection.size or @ticks_left == 0 { @hand_over_mouthful() }
+}
+
+fn Outing.grab_ball_in_reach(edit self) {
   at = @loose.find_where(loose => loose.can_be_grabbed() and @retriever.can_grab_at(loose.spot))
     else return
   grabbed = @loose.remove(at)
-  grab(grabbed.ball, @retriever, edit @mouth, edit @loose)
+  if grab(grabbed.ball, @retriever, edit @mouth, edit @loose) {
+    @juggle += 1
+    @longest_juggle = max(@longest_juggle, @juggle)
+  }
 }
 
-fn grab(ball: Ball, retriever: Retriever, edit mouth: Mouth, edit loose: List<Loose>) {
+// Returns true if a ball was popped.
+fn grab(ball: Ball, retriever: Retriever, edit mouth: Mouth, edit loose: List<Loose>) -> Bool {
   // A third ball always shoots the oldest out from where she is, the way she's running.
   claim loose
     == if old mouth.held is [oldest, _] {
@@ -68,9 +98,9 @@ fn grab(ball: Ball, retriever: Retriever, edit mouth: Mouth, edit loose: List<Lo
       old loose
     }
 
-  if mouth.grab(ball) is some(popped) {
-    loose.push(Loose.popped(popped, retriever.spot, retriever.heading))
-  }
+  popped = mouth.grab(ball) else return false
+  loose.push(Loose.popped(popped, retriever.spot, retriever.heading))
+  true
 }
 
 // The owner catches every ball that touches the blanket.

@@ -1,9 +1,10 @@
 // She runs east along the row that leads to the blanket, with these balls in her way.
-fn running_from(x: ground.X, balls: [(Ball, ground.X)]) -> Outing {
+fn running_from(x: ground.X, balls: [(Ball, ground.X)], ticks: Size = 1000) -> Outing {
   var outing = Outing.new(Setup {
     park: Park.new([]),
     start: Spot { x, y: 18 },
     balls: balls.map(((ball, at)) => (ball, Spot { x: at, y: 18 })),
+    ticks,
   })
 
   outing.steer(:east)
@@ -32,8 +33,13 @@ test "a third ball pops the first out ahead of her" {
 
 test "a ball pops out whichever way she's running" {
   (heading, start) = (each(Heading.all), Spot { x: 50, y: 18 })
-  var outing =
-    Outing.new(Setup { park: Park.new([]), start, balls: Ball.all.map(ball => (ball, start)) })
+  var outing = Outing.new(Setup {
+    park: Park.new([]),
+    start,
+    balls: Ball.all.map(ball => (ball, start)),
+    ticks: 99,
+  })
+
   outing.steer(heading)
   outing.wait(10)
   [popped] = outing.loose else panic("one ball is out")
@@ -51,4 +57,39 @@ test "she keeps her mouthful while a ball is left behind" {
   outing.wait(200)
   expect is_on_blanket(outing.retriever.spot)
   expect outing.home.is_empty() and outing.mouth.held == [:tennis, :sponge]
+}
+
+test "each pop adds to the juggle, which breaks when the last ball stops" {
+  var outing = three_in_a_row()
+  outing.wait(30)
+  expect outing.juggle == 0
+  outing.wait(15)
+  expect outing.juggle == 1
+  while outing.mouth.held != [:football, :tennis] { outing.tick() }
+  expect outing.juggle == 2
+
+  outing.sit()
+  while outing.loose[0].is_rolling() {
+    expect outing.juggle == 2
+    outing.tick()
+  }
+
+  expect outing.juggle == 0
+  outing.steer(:east)
+  outing.wait(45)
+  expect outing.juggle == 1 and outing.score().longest_juggle == 2
+}
+
+test "her mouthful counts at the last whistle only if she's on the blanket" {
+  (ticks, balls_home) = each((39, 0), (40, 2))
+  var outing = running_from(170, [(:tennis, 175), (:sponge, 178), (:football, 15)], ticks)
+  outing.wait(200)
+  expect outing.is_over() and outing.score() == Score { balls_home }
+}
+
+test "a ball that's still rolling home at the last whistle doesn't count" {
+  (ticks, balls_home) = each((10, 0), (25, 1))
+  var outing = running_from(170, [(:tennis, 170), (:sponge, 170), (:football, 170)], ticks)
+  outing.wait(200)
+  expect outing.score() == Score { longest_juggle: 1, balls_home }
 }
