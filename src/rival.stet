@@ -1,0 +1,124 @@
+// The other dogs, who run off with any ball that stops.
+import random
+import ./ball { Ball, Loose }
+import ./ground { Heading, Spot }
+import ./pace { Speed, Stride, ticks_per_second }
+import ./park { Park, home }
+import ./routes { Routes }
+
+// A rival carries a ball about `carry_distance` spots farther from home.
+pub table Breed | speed: Speed | carry_distance: Int | rest_seconds: Size {
+  terrier       | 220          | 18                  | 4
+  poodle        | 180          | 26                  | 5
+  dachshund     | 130          | 12                  | 3
+}
+
+pub type Activity =
+  | watching
+  | chasing(target: Spot)
+  | carrying(ball: Ball, to: Spot)
+  | resting(ticks: Size)
+
+pub type Rival {
+  pub readonly breed: Breed,
+  pub readonly spot: Spot,
+  pub readonly heading: Heading = :west,
+  pub readonly activity: Activity = :watching,
+  stride: Stride = Stride {},
+  routes: Frozen<Routes>? = none,  // Kept until the rival heads for somewhere else.
+}
+
+pub fn Rival.new(breed: Breed, spot: Spot) -> Rival { Rival { breed, spot } }
+
+pub fn Rival.ball(self) -> Ball? {
+  if @activity is :carrying(ball, _) { ball } else { none }
+}
+
+// A ball has stopped at `target`, and none has stopped any nearer, as the crow flies.
+spec fn is_nearest_stopped(balls: [Loose], from: Spot, target: Spot) -> Bool {
+  (any ball in balls { ball.spot == target and not ball.is_rolling() }) and every other in balls {
+    other.is_rolling() or from.squared_distance(target) <= from.squared_distance(other.spot)
+  }
+}
+
+// Of two that are equally near, this returns the one that has been loose longer.
+fn find_nearest_stopped(balls: [Loose], from: Spot) -> Size? {
+  at = try balls.find_min_by(ball => (ball.is_rolling(), from.squared_distance(ball.spot)))
+  if balls[at].is_rolling() { none } else { at }
+}
+
+// Moves the rival on by one tick. It chooses its ball again at each one.
+pub fn Rival.act(edit self, park: Park, edit balls: List<Loose>, edit rng: random.Rng) {
+  // It only chases the nearest ball that has stopped, and only picks that one up.
+  claim if @activity is :chasing(target) { is_nearest_stopped(old balls, old @spot, target) }
+  claim if @ball() is not none and (old self).ball() is none {
+    is_nearest_stopped(old balls, old @spot, @spot)
+  }
+
+  // If it's free and a ball has stopped, it does go.
+  claim if old @activity is :watching | :chasing(_)
+      and (old balls).any(ball => not ball.is_rolling()) {
+    @activity is :chasing(_) | :carrying(_, _)
+  }
+
+  // It never spoils a juggle by touching a rolling ball.
+  claim every ball in old balls {
+    if ball.is_rolling() { balls.has(ball) }
+  }
+
+  match @activity {
+    :watching | :chasing(_) => @chase(park, edit balls, edit rng)
+    :carrying(ball, to) => if @spot == to {
+      balls.push(Loose.lying(ball, @spot))
+      @rest()
+    } else {
+      @run_toward(to, park)
+    }
+    :resting(ticks) => @activity = if ticks > 1 { :resting(ticks - 1) } else { :watching }
+  }
+}
+
+// Gives up the ball that it's carrying, if any.
+pub fn Rival.surrender(edit self) -> Ball? {
+  ball = try @ball()
+  @rest()
+  ball
+}
+
+fn Rival.rest(edit self) { @activity = :resting(@breed.rest_seconds * ticks_per_second) }
+
+fn Rival.chase(edit self, park: Park, edit balls: List<Loose>, edit rng: random.Rng) {
+  at = find_nearest_stopped(balls, @spot) else {
+    @activity = :watching
+    return
+  }
+
+  target = balls[at].spot
+  if target == @spot {
+    @activity = :carrying(balls.remove(at).ball, @hiding_place(park, edit rng))
+  } else {
+    @activity = :chasing(target)
+    @run_toward(target, park)
+  }
+}
+
+// That's west of the blanket, and clear of the fence so that the retriever can get behind the ball.
+fn Rival.hiding_place(self, park: Park, edit rng: random.Rng) -> Spot {
+  margin = 6
+  x = max(min(@spot.x, home.x) - @breed.carry_distance, margin)
+  park.open_spot_near(Spot { x, y: rng.between(margin, ground.height - 1 - margin) })
+}
+
+fn Rival.run_toward(edit self, goal: Spot, park: Park) {
+  if not @stride.advance(@breed.speed, @heading) { return }
+
+  routes = if @routes is some(known) and known.goal == goal {
+    known
+  } else {
+    Frozen.of(Routes.to(goal, spot => park.is_open(spot)))
+  }
+
+  @heading = routes.heading_from(@spot) else panic("open ground is connected")
+  @spot = park.step(@spot, @heading) else panic("a route stays on open ground")
+  @routes = routes
+}

@@ -1,0 +1,49 @@
+import ./park { Obstacle }
+
+const start = Spot { x: 60, y: 20 }
+
+fn stopped(x: ground.X, y: ground.Y) -> Loose { Loose.lying(:sponge, Spot { x, y }) }
+
+// There's a hedge just west of the terrier.
+fn after(ticks: Int, take balls: List<Loose>) -> (Rival, List<Loose>) {
+  lawn = Park.new([Obstacle { shape: :hedge, center: Spot { x: 55, y: 20 } }])
+  var rival = Rival.new(:terrier, start), rng = random.new(1)
+  for _ in 0..ticks { rival.act(lawn, edit balls, edit rng) }
+  (rival, balls)
+}
+
+test "a rival only watches a rolling ball, even under its nose" {
+  (rival, balls) = after(50, [Loose.popped(:tennis, start, :east)])
+  expect rival.activity == :watching and rival.spot == start and balls.size == 1
+}
+
+test "it goes for the nearest ball that has stopped" {
+  (rival, _) = after(10, [stopped(70, 20), Loose.popped(:tennis, start, :east), stopped(60, 11)])
+  expect rival.activity == :chasing(Spot { x: 60, y: 11 }) and rival.spot == Spot { x: 60, y: 18 }
+}
+
+test "it doesn't dither between two balls that are equally near" {
+  (rival, balls) = after(25, [stopped(60, 25), stopped(60, 15)])
+  expect rival.ball() == :sponge and balls == [stopped(60, 15)]
+}
+
+test "it turns when a nearer ball stops" {
+  var rival = after(10, [stopped(90, 20)]).0, rng = random.new(1)
+  var balls: List<Loose> = [stopped(90, 20), stopped(62, 30)]
+  for _ in 0..5 { rival.act(Park.new([]), edit balls, edit rng) }
+  expect rival.spot == Spot { x: 62, y: 21 }
+}
+
+test "it finds its way around a hedge" { expect after(120, [stopped(50, 20)]).0.ball() == :sponge }
+
+test "it drops the ball farther from home, and rests" {
+  (rival, balls) = after(300, [stopped(90, 20)])
+  expect rival.activity is :resting(_) and rival.spot.x == 72
+  expect balls == [Loose.lying(:sponge, rival.spot)]
+}
+
+test "it never drops a ball on the blanket" {
+  rival = Rival.new(each(Breed.all), Spot { x: 199, y: 0 })
+  var rng = random.new(each(0..5))
+  expect not park.is_on_blanket(rival.hiding_place(Park.new([]), edit rng))
+}
