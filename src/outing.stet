@@ -1,12 +1,21 @@
 // One trip to the park.
+import random
 import ./ball { Ball, Loose }
 import ./ground { Heading, Spot }
 import ./mouth { Mouth }
 import ./park { Park, is_on_blanket }
 import ./retriever { Retriever }
+import ./rival { Breed, Rival }
 
 // Where everything starts, and how long it is until the last whistle.
-pub data Setup { park: Park, start: Spot, balls: List<(Ball, Spot)>, ticks: Size }
+pub data Setup {
+  park: Park,
+  start: Spot,
+  balls: List<(Ball, Spot)>,
+  rivals: List<(Breed, Spot)> = [],
+  ticks: Size,
+  seed: u64 = 0,
+}
 
 pub data Score { longest_juggle: Size = 0, balls_home: Size = 0 }
 
@@ -16,20 +25,24 @@ pub type Outing {
   pub readonly retriever: Retriever,
   pub readonly mouth: Mouth,
   pub readonly loose: List<Loose>,
+  pub readonly rivals: List<Rival>,
   pub readonly home: List<Ball> = [],
   pub readonly ticks_left: Size,
   pub readonly juggle: Size = 0,  // The pops since there was last no ball rolling.
   longest_juggle: Size = 0,
+  rng: random.Rng,
 }
-  // She and the balls are on open ground, all of which is connected.
+  // The dogs and the balls are on open ground, all of which is connected.
   claim @park.is_open(@retriever.spot)
   claim every loose in @loose { @park.is_open(loose.spot) }
+  claim every rival in @rivals { @park.is_open(rival.spot) }
   claim @juggle <= @longest_juggle
   // Every ball of the collection is in exactly one place.
   claim every kind: Ball {
     @collection.count(ball => ball == kind)
       == @mouth.held.count(ball => ball == kind)
         + @loose.count(loose => loose.ball == kind)
+        + @rivals.count(rival => rival.ball() == kind)
         + @home.count(ball => ball == kind)
   }
 
@@ -41,7 +54,9 @@ pub fn Outing.new(setup: Setup) -> Outing {
     retriever: Retriever.new(setup.park.open_spot_near(setup.start)),
     mouth: Mouth.new(),
     loose: setup.balls.map(((ball, spot)) => Loose.lying(ball, setup.park.open_spot_near(spot))),
+    rivals: setup.rivals.map(((breed, spot)) => Rival.new(breed, setup.park.open_spot_near(spot))),
     ticks_left: setup.ticks,
+    rng: random.new(setup.seed),
   }
 }
 
@@ -73,19 +88,45 @@ pub fn Outing.tick(edit self) {
   if not @loose.any(loose => loose.is_rolling()) { @juggle = 0 }
   @grab_ball_in_reach()
   @gather_on_blanket()
+  @move_rivals()
 
   // She won't let go while a ball is still out, until the last whistle makes her.
   if @home.size + @mouth.held.size == @collection.size or @ticks_left == 0 { @hand_over_mouthful() }
 }
 
+fn Outing.move_rivals(edit self) {
+  for edit rival in @rivals { rival.act(@park, edit @loose, edit @rng) }
+}
+
 fn Outing.grab_ball_in_reach(edit self) {
-  at = @loose.find_where(loose => loose.can_be_grabbed() and @retriever.can_grab_at(loose.spot))
-    else return
-  grabbed = @loose.remove(at)
-  if grab(grabbed.ball, @retriever, edit @mouth, edit @loose) {
+  ball = take_ball_in_reach(@retriever, edit @loose, edit @rivals) else return
+  if grab(ball, @retriever, edit @mouth, edit @loose) {
     @juggle += 1
     @longest_juggle = max(@longest_juggle, @juggle)
   }
+}
+
+// Takes one ball off the ground, or else from a rival.
+fn take_ball_in_reach(
+  retriever: Retriever,
+  edit loose: List<Loose>,
+  edit rivals: List<Rival>,
+) -> Ball? {
+  // Wherever a ball has got to, she gets one by running over its spot.
+  claim if retriever.is_running
+      and ((old loose).any(ball => ball.spot == retriever.spot and ball.can_be_grabbed())
+        or (old rivals).any(rival => rival.spot == retriever.spot and rival.ball() is not none)) {
+    result is not none
+  }
+
+  if loose.find_where(ball => ball.can_be_grabbed() and retriever.can_grab_at(ball.spot))
+      is some(at) {
+    return loose.remove(at).ball
+  }
+
+  thief =
+    try rivals.find_where(rival => rival.ball() is not none and retriever.can_grab_at(rival.spot))
+  rivals[thief].surrender()
 }
 
 // Returns true if a ball was popped.

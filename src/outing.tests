@@ -93,3 +93,35 @@ test "a ball that's still rolling home at the last whistle doesn't count" {
   outing.wait(200)
   expect outing.score() == Score { longest_juggle: 1, balls_home }
 }
+
+// A dachshund starts on top of the football, which is ahead of her.
+fn with_thieves(count: Size) -> Outing {
+  Outing.new(Setup {
+    park: Park.new([]),
+    start: Spot { x: 0, y: 18 },
+    balls: [
+      (:tennis, Spot { x: 1, y: 18 }),
+      (:sponge, Spot { x: 2, y: 18 }),
+      (:football, Spot { x: 8, y: 18 }),
+    ],
+    rivals: List.filled(count, (Breed.dachshund, Spot { x: 8, y: 18 })),
+    ticks: 1000,
+  })
+}
+
+test "she snatches a ball back from a rival, which pops her oldest" {
+  var outing = with_thieves(1)
+  outing.steer(:east)
+  outing.tick()
+  expect outing.rivals[0].ball() == :football
+  outing.wait(20)
+  expect outing.mouth.held == [:sponge, :football] and outing.juggle == 1
+  expect outing.rivals[0].activity is :resting(_)
+}
+
+test "when two rivals reach a ball together, only one gets it" {
+  var outing = with_thieves(2)
+  outing.tick()
+  expect outing.rivals[0].ball() == :football
+  expect outing.rivals[1].activity == :chasing(Spot { x: 2, y: 18 })
+}
