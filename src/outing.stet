@@ -60,7 +60,7 @@ pub fn Outing.new(setup: Setup) -> Outing {
   }
 }
 
-pub fn Outing.steer(edit self, heading: Heading) { @retriever.steer(heading) }
+pub fn Outing.steer(edit self, heading: Heading) { @retriever.steer(heading, @park) }
 
 pub fn Outing.sit(edit self) { @retriever.sit() }
 

@@ -16,7 +16,11 @@ pub type Retriever {
 
 pub fn Retriever.new(spot: Spot) -> Retriever { Retriever { spot } }
 
-pub fn Retriever.steer(edit self, heading: Heading) { (@heading, @is_running) = (heading, true) }
+// Pushing against a wall isn't running. If it were, a held key would juggle off the wall for ever.
+pub fn Retriever.steer(edit self, heading: Heading, park: Park) {
+  @heading = heading
+  @is_running = @next_step(park) is not none
+}
 
 pub fn Retriever.sit(edit self) { @is_running = false }
 
@@ -36,18 +40,17 @@ fn Retriever.take_step(edit self, park: Park) {
   // She can take any step that a ball can.
   claim if park.step(old @spot, old @heading) is some(ahead) { @spot == ahead }
 
-  if park.step(@spot, @heading) is some(ahead) {
-    @spot = ahead
-    return
+  (way, next) = @next_step(park) else return @sit()
+  @spot = next
+
+  // A slanting run turns to follow a wall. A straight one just sidesteps a corner.
+  if @heading.is_diagonal() { @heading = way }
+}
+
+fn Retriever.next_step(self, park: Park) -> (Heading, Spot)? {
+  for way in [@heading, @heading.turned(-1), @heading.turned(1)] {
+    if park.step(@spot, way) is some(next) { return (way, next) }
   }
 
-  for side in [@heading.turned(-1), @heading.turned(1)] {
-    @spot = park.step(@spot, side) else continue
-
-    // A slanting run turns to follow a wall. A straight one just sidesteps a corner.
-    if @heading.is_diagonal() { @heading = side }
-    return
-  }
-
-  @sit()
+  none
 }

@@ -3,7 +3,7 @@ import ./park { Obstacle }
 fn after_running(from: Spot, heading: Heading, ticks: Int) -> Retriever {
   lawn = Park.new([Obstacle { shape: :tree, center: Spot { x: 50, y: 20 } }])
   var dog = Retriever.new(from)
-  dog.steer(heading)
+  dog.steer(heading, lawn)
   for _ in 0..ticks { dog.run(lawn) }
   dog
 }
@@ -36,4 +36,10 @@ test "she reaches three spots, but only on the run" {
   expect dog.can_grab_at(Spot { x: 8, y: 6 }) and not dog.can_grab_at(Spot { x: 9, y: 5 })
   dog.sit()
   expect not dog.can_grab_at(dog.spot)
+}
+
+test "pushing against the fence isn't running" {
+  var dog = Retriever.new(Spot { x: 0, y: 5 })
+  dog.steer(:west, Park.new([]))
+  expect dog.heading == :west and not dog.can_grab_at(dog.spot)
 }
