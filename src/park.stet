@@ -13,6 +13,12 @@ const first_obstacle_x = 52
 const last_obstacle_x = 168
 const strip_width = 13
 
+// Every park has this in one of its strips, so that no outing is a straight run home.
+const centerpiece = Obstacle {
+  shape: :fountain,
+  center: Spot { x: first_obstacle_x + 4 * strip_width, y: home.y },
+}
+
 pub table Shape | half_width: Int | half_height: Int | is_round: Bool {
   tree          | 4               | 4                | true
   fountain      | 6               | 5                | true
@@ -44,8 +50,9 @@ pub fn Park.new(take obstacles: List<Obstacle>) -> Park {
 }
 
 pub fn Park.random(edit rng: random.Rng) -> Park {
-  var obstacles = List<Obstacle>()
+  var obstacles: List<Obstacle> = [centerpiece]
   for x in first_obstacle_x..last_obstacle_x by strip_width {
+    if x == centerpiece.center.x { continue }
     center = Spot { x: x + rng.between(-2, 2), y: rng.between(3, height - 4) }
     obstacles.push(Obstacle { shape: Shape.all[rng.below(Shape.all.size)], center })
   }

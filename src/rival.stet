@@ -8,9 +8,9 @@ import ./routes { Routes }
 
 // A rival carries a ball about `carry_distance` spots farther from home.
 pub table Breed | speed: Speed | carry_distance: Int | rest_seconds: Size {
-  terrier       | 220          | 18                  | 4
-  poodle        | 180          | 26                  | 5
-  dachshund     | 130          | 12                  | 3
+  terrier       | 220          | 12                  | 6
+  poodle        | 180          | 16                  | 8
+  dachshund     | 130          | 10                  | 7
 }
 
 pub type Activity =

@@ -38,7 +38,7 @@ test "it finds its way around a hedge" { expect after(120, [stopped(50, 20)]).0.
 
 test "it drops the ball farther from home, and rests" {
   (rival, balls) = after(300, [stopped(90, 20)])
-  expect rival.activity is :resting(_) and rival.spot.x == 72
+  expect rival.activity is :resting(_) and rival.spot.x == 78
   expect balls == [Loose.lying(:sponge, rival.spot)]
 }
 

@@ -1,0 +1,35 @@
+// How outings get harder: each level adds a ball, and every other level adds a rival.
+import random
+import ./ball { Ball }
+import ./ground { Spot, height }
+import ./outing { Setup }
+import ./pace { ticks_per_second }
+import ./park { Park, home }
+import ./rival { Breed }
+
+pub const hardest = 6
+pub type Level = Int where 1 <= it <= hardest
+
+const start = Spot { x: 4, y: home.y }
+
+pub fn ball_count(level: Level) -> Size { level + 2 }
+
+pub fn seconds(level: Level) -> Size { 60 + 15 * level }
+
+pub fn setup(level: Level, edit rng: random.Rng) -> Setup {
+  var balls = List<(Ball, Spot)>()
+  for index in 0..ball_count(level) {
+    // The first three lie in her path, so that a new player's first run shows how a pop works.
+    y = if index < 3 { start.y } else { rng.between(6, height - 7) }
+    balls.push((Ball.all[index % Ball.all.size], Spot { x: 14 + 6 * index, y }))
+  }
+
+  var rivals = List<(Breed, Spot)>()
+  for index in 0..level.ceil_div(2) {
+    y = if index % 2 == 0 { 3 } else { height - 4 }
+    rivals.push((Breed.all[index], Spot { x: 70 + 40 * index, y }))
+  }
+
+  park = Park.random(edit rng)
+  Setup { park, start, balls, rivals, ticks: seconds(level) * ticks_per_second, seed: rng.next() }
+}

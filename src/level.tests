@@ -1,0 +1,73 @@
+import ./ground { Heading }
+import ./outing { Outing }
+import ./player
+
+fn outing_at(level: Level, seed: Int) -> Outing {
+  var rng = random.new(seed)
+  Outing.new(setup(level, edit rng))
+}
+
+test "the levels go from three balls and one rival to eight and three" {
+  (level, balls, rivals) = each((1, 3, 1), (2, 4, 1), (3, 5, 2), (6, 8, 3))
+  current = outing_at(level, 0)
+  expect current.loose.size == balls and current.rivals.size == rivals
+  expect Ball.all.all(ball => current.collection.has(ball))
+}
+
+test "a simple player can bring every ball home at each level" {
+  level = each(1..=hardest)
+  expect [0, 1, 2, 3, 4, 5, 6, 7].any(seed => {
+    var current = outing_at(level, seed)
+    player.play(edit current)
+    current.is_every_ball_home()
+  })
+}
+
+test "holding one key doesn't bring three balls home" {
+  var current = outing_at(1, each(0..12))
+  while not current.is_over() {
+    current.steer(:east)
+    current.tick()
+  }
+
+  expect current.score().balls_home < 3
+}
+
+// The player's sensible moves keep the balls in play, and the slips send them everywhere.
+test "the rules hold at every tick of a clumsy outing" (
+  level: Level,
+  seed: u32,
+  slips: [Heading?; 40],
+) {
+  var current = outing_at(level, seed)
+  for slip in slips {
+    current.steer(slip else player.choose_heading(current))
+    for _ in 0..2 * player.reaction_ticks {
+      before = copy current
+      current.tick()
+      expect_rules(before, current)
+    }
+  }
+}
+
+fn expect_rules(before: Outing, after: Outing) {
+  expect after.mouth.held.size <= 2
+  if before.mouth.held is [_, newer]
+      and after.mouth.held != before.mouth.held
+      and not after.is_over() {
+    expect after.mouth.held[0] == newer
+  }
+
+  for loose in after.loose {
+    expect not after.park.obstacles.any(obstacle => obstacle.covers(loose.spot))
+  }
+
+  stopped = after.loose.filter(loose => not loose.is_rolling()).map(loose => loose.spot)
+  for at, rival in after.rivals {
+    :chasing(target) = rival.activity else continue
+    from = before.rivals[at].spot
+    was_beaten_to_it = after.rivals.any(other => other.spot == target and other.ball() is not none)
+    expect stopped.has(target) or was_beaten_to_it
+    expect stopped.all(spot => from.squared_distance(spot) >= from.squared_distance(target))
+  }
+}

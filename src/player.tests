@@ -1,0 +1,56 @@
+// A simple player, for tests. It gets behind the last ball, and runs at it.
+import ./ball { Ball, Loose }
+import ./ground { Heading, Spot }
+import ./outing { Outing }
+import ./park { Park, home, is_on_blanket }
+import ./routes { Routes }
+
+// It presses a key at most every 150 ms.
+pub const reaction_ticks = 6
+
+pub fn play(edit outing: Outing) {
+  while not outing.is_over() {
+    outing.steer(choose_heading(outing))
+    for _ in 0..reaction_ticks { outing.tick() }
+  }
+}
+
+pub fn choose_heading(outing: Outing) -> Heading {
+  dog = outing.retriever.spot
+  thieves = outing.rivals.filter(rival => rival.ball() is not none)
+  spots = outing.loose.map(loose => loose.spot) + thieves.map(rival => rival.spot)
+  target = spots.min_by(spot => spot.x) else return toward(outing, home, none)
+  next_out = outing.mouth.next_out() else return toward(outing, target, none)
+
+  aim = Heading.all
+      .filter(heading => run_up(outing.park, target, heading) is not none)
+      .min_by(heading => distance_left(outing.park, next_out, target, heading))
+    else return toward(outing, target, none)
+
+  (dx, dy) = (target.x - dog.x, target.y - dog.y)
+  is_lined_up = dx * aim.dx + dy * aim.dy > 0 and (dx * aim.dy - dy * aim.dx).abs() <= 2
+  if is_lined_up and dog.squared_distance(target) < 100 { return aim }
+  toward(outing, run_up(outing.park, target, aim) else panic("it has a run-up"), target)
+}
+
+fn run_up(park: Park, target: Spot, aim: Heading) -> Spot? {
+  var spot = target
+  for _ in 0..5 { spot = try park.step(spot, aim.turned(4)) }
+  spot
+}
+
+fn distance_left(park: Park, ball: Ball, from: Spot, aim: Heading) -> Int {
+  var loose = Loose.popped(ball, from, aim)
+  while loose.is_rolling() and not is_on_blanket(loose.spot) { loose.roll(park) }
+  if is_on_blanket(loose.spot) { 0 } else { loose.spot.squared_distance(home) }
+}
+
+fn toward(outing: Outing, goal: Spot, avoiding: Spot?) -> Heading {
+  dog = outing.retriever
+  routes = Routes.to(goal, spot => {
+    outing.park.is_open(spot) and not (avoiding is some(ball) and ball.squared_distance(spot) <= 12)
+  })
+
+  routes.heading_from(dog.spot)
+    else if dog.is_running { dog.heading } else { dog.heading.turned(2) }
+}
