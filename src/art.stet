@@ -1,0 +1,136 @@
+// What everything looks like. In a sprite, each letter is a pixel of that `ink`.
+import extra/tui { Color }
+import ./ball { Ball }
+import ./park { Shape }
+import ./rival { Breed }
+
+pub type Sprite = List<Text>
+
+pub const grass: [Color; 2] = [:rgb(38, 118, 44), :rgb(44, 128, 46)]
+pub const gingham: [Color; 2] = [:rgb(150, 40, 50), :rgb(185, 75, 80)]
+pub const blanket_hem: Color = :rgb(235, 215, 190)
+pub const fence: Color = :rgb(160, 125, 85)
+pub const aim: Color = :rgb(130, 190, 120)
+pub const gold: Color = :rgb(245, 180, 70)
+
+// A dog's `#` pixels are the color of its coat.
+pub table ink(letter: u8) -> Color? {
+  'k'  => :rgb(25, 22, 22)
+  'w'  => :rgb(255, 255, 255)
+  'y'  => :rgb(230, 255, 40)
+  'p'  => :rgb(255, 125, 205)
+  'e'  => :rgb(110, 65, 30)
+  'b'  => :rgb(175, 120, 65)
+  'd'  => :rgb(10, 62, 30)
+  'g'  => :rgb(20, 90, 45)
+  'l'  => :rgb(95, 170, 70)
+  's'  => :rgb(150, 152, 160)
+  'a'  => :rgb(50, 125, 215)
+  'c'  => :rgb(160, 215, 255)
+  'f'  => :rgb(240, 195, 160)
+  else => none
+}
+
+pub table coat(breed: Breed) -> Color {
+  :terrier   => :rgb(200, 205, 215)
+  :poodle    => :rgb(185, 150, 240)
+  :dachshund => :rgb(205, 90, 45)
+}
+
+// How a ball appears in a line of text.
+pub table symbol(ball: Ball) -> (Str, Color) {
+  :tennis   => ("●", :rgb(230, 255, 40))
+  :sponge   => ("✚", :rgb(255, 125, 205))
+  :football => ("◆", :rgb(255, 255, 255))
+}
+
+// A football's panels swap as it turns over.
+pub table ball_sprite(ball: Ball, is_turned: Bool) -> Sprite {
+  :tennis   | _     => ["yy", "yy"]
+  :sponge   | _     => [" p ", "ppp", " p "]
+  :football | false => ["wkw", "www", "kwk"]
+  :football | true  => ["kwk", "www", "wkw"]
+}
+
+pub type Pose = stretched | gathered | sitting | lying
+
+// Dogs are drawn facing east.
+pub fn dog(pose: Pose) -> Sprite {
+  match pose {
+    :stretched => [
+      "    e#  ",
+      "#   e##k",
+      " #####  ",
+      " #####  ",
+      "#     # ",
+    ]
+    :gathered => [
+      "    e#  ",
+      " #  e##k",
+      " #####  ",
+      " #####  ",
+      "  # #   ",
+    ]
+    :sitting => [
+      "    e#  ",
+      "    e##k",
+      "   ###  ",
+      "# ####  ",
+      " ### #  ",
+    ]
+    :lying => [
+      "        ",
+      "        ",
+      "        ",
+      "  ##e#  ",
+      "####e##k",
+    ]
+  }
+}
+
+pub const owner: Sprite = [
+  " eee ",
+  " fff ",
+  " fff ",
+  "aaaaa",
+  "faaaf",
+  " aaa ",
+  " k k ",
+  " k k ",
+]
+
+// Each has a pixel for just the spots that the obstacle covers.
+pub fn obstacle(shape: Shape) -> Sprite {
+  match shape {
+    :tree => [
+      "  ddddd  ",
+      " dgllggd ",
+      "dgllgggdd",
+      "dglggglgd",
+      "dgggglggd",
+      "dglggggdd",
+      "ddgggdgdd",
+      " ddddddd ",
+      "  deeed  ",
+    ]
+    :fountain => [
+      "    sssss    ",
+      "  ssaaaaass  ",
+      " saaaacaaaas ",
+      "ssaacaaacaass",
+      "saaaaacaaaaas",
+      "saacacscacaas",
+      "saaaaacaaaaas",
+      "ssaacaaacaass",
+      " saaaacaaaas ",
+      "  ssaaaaass  ",
+      "    sssss    ",
+    ]
+    :hedge => List.filled_by(13, row => if row % 2 == 0 { "ddd" } else { "dld" })
+    :bench => [
+      "ebbbbbbbbbe",
+      "eeeeeeeeeee",
+      "ebbbbbbbbbe",
+    ]
+  }
+}
