@@ -64,6 +64,12 @@ pub fn Outing.steer(edit self, heading: Heading) { @retriever.steer(heading, @pa
 
 pub fn Outing.sit(edit self) { @retriever.sit() }
 
+// Returns the balls that she has yet to fetch, whether they're loose or a rival has them.
+pub fn Outing.balls_out(self) -> List<(Ball, Spot)> {
+  @loose.map(loose => (loose.ball, loose.spot))
+    + @rivals.filter_map(rival => rival.ball().map(ball => (ball, rival.spot)))
+}
+
 pub fn Outing.is_every_ball_home(self) -> Bool { @home.size == @collection.size }
 
 pub fn Outing.is_over(self) -> Bool { @ticks_left == 0 or @is_every_ball_home() }

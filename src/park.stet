@@ -5,8 +5,8 @@ import ./routes { Routes }
 
 // The middle of the owner's blanket.
 pub const home = Spot { x: 191, y: 18 }
-const blanket_half_width = 8
-const blanket_half_height = 7
+pub const blanket_half_width = 8
+pub const blanket_half_height = 7
 
 // Each strip of the park between these gets one obstacle, which leaves both ends clear.
 const first_obstacle_x = 52

@@ -17,8 +17,7 @@ pub fn play(edit outing: Outing) {
 
 pub fn choose_heading(outing: Outing) -> Heading {
   dog = outing.retriever.spot
-  thieves = outing.rivals.filter(rival => rival.ball() is not none)
-  spots = outing.loose.map(loose => loose.spot) + thieves.map(rival => rival.spot)
+  spots = outing.balls_out().map(((_, spot)) => spot)
   target = spots.min_by(spot => spot.x) else return toward(outing, home, none)
   next_out = outing.mouth.next_out() else return toward(outing, target, none)
 

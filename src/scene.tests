@@ -1,0 +1,38 @@
+import ./outing { Setup }
+import ./park { Park }
+
+fn outing_with(dog_x: ground.X, balls: [(Ball, Spot)]) -> Outing {
+  Outing.new(Setup { park: Park.new([]), start: Spot { x: dog_x, y: 18 }, balls, ticks: 99 })
+}
+
+fn lines_of(current: Outing) -> List<Text> {
+  var frame = Frame.new((80, rows))
+  draw(edit frame, current)
+  frame.text().lines().map(line => "{line}")
+}
+
+test "the camera follows her, and stops at each end of the park" {
+  (x, left) = each((0, -2), (100, 68), (199, 122))
+  expect camera_left(Spot { x, y: 0 }, 80) == left
+  expect camera_left(Spot { x, y: 0 }, columns) == -2
+}
+
+test "a ball is drawn where it lies, or pointed to if it's off the screen" {
+  lines = lines_of(outing_with(100, [
+    (:tennis, Spot { x: 71, y: 5 }),
+    (:sponge, Spot { x: 67, y: 8 }),
+    (:football, Spot { x: 148, y: 30 }),
+  ]))
+  expect lines[3].trim_end() == "  ██"
+  expect lines[5].starts_with("<✚") and lines[16].ends_with("◆>")
+}
+
+test "her aim is dotted out once her mouth is full" {
+  here = Spot { x: 100, y: 18 }
+  var current = outing_with(100, [(:tennis, here), (:tennis, here)])
+  current.steer(:east)
+  current.tick()
+  expect not lines_of(current)[10].contains("▀  ▀  ▀")
+  current.tick()
+  expect lines_of(current)[10].contains("▀  ▀  ▀")
+}
