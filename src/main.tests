@@ -10,11 +10,12 @@ with Env = FakeEnv.new(),
   Stdout, Console = FakeStdout.new(),
   Terminal = FakeTerminal.new()
 
-test "Esc quits, and the terminal is put back" {
+test "a second Esc quits, and the terminal is put back" {
   // If the Esc were lost, the program would rightly keep running.
   run_as_written()
-  Stdin.after(1s, "d")
+  Stdin.after(1s, "\rd")
   Stdin.after(4s, "\x1b")
+  Stdin.after(5s, "\x1b")
   expect main() == 0 and Terminal.mode is :normal
   expect Stdout.out.contains("Juggle 1")
 }

@@ -2,13 +2,18 @@
 import extra/term_ui as ui
 import extra/tui { Key, Style }
 import ./app { App }
+import ./cards
 import ./ground { Heading }
 import ./outing { Outing }
 import ./pace { ticks_per_second }
 import ./scene
 import ./status
 
-const key_help = "Arrows or WASD run   Q E Z C run diagonally   Space sit   Esc quit"
+const key_help = "Arrows or WASD run   Q E Z C run diagonally   Space sit   Esc pause"
+
+// The scoreboard needs these columns, and there are two lines above the park and two below.
+const min_columns = 80
+const min_rows = scene.rows + 4
 
 table heading_for(key: Key) -> Heading? {
   :up or :char('w') or :char('8')        => :north
@@ -24,9 +29,34 @@ table heading_for(key: Key) -> Heading? {
 
 // This runs again after every key or timer, so it changes the state only inside a handler.
 pub fn show(edit app: App) {
-  ui.with_size((columns, _) => {
+  ui.with_size((columns, rows) => {
+    if columns < min_columns or rows < min_rows { return ask_for_room(edit app) }
+
     show_outing(app.outing, min(columns, scene.columns))
-    play(edit app)
+    match app.phase {
+      :playing => play(edit app)
+      :briefing => card(edit app, "Room for Two Balls: level {app.level}", "start", cards.briefing)
+      :paused => card(edit app, "Paused", "carry on", _ => {})
+      :results => card(edit app, "Home time", "go out again", cards.results)
+    }
+  })
+}
+
+fn ask_for_room(edit app: App) {
+  ui.text(
+    "The park needs {min_columns} columns and {min_rows} rows. Enlarge the window, or press Esc to quit."
+  )
+  if app.phase == :playing and ui.after("pause", 0s) { app.pause() }
+  if ui.is_pressed(:escape) { ui.quit() }
+}
+
+// No key that's used for running closes a card, since one may be held as the whistle blows.
+fn card(edit app: App, title: Str, action: Str, contents: fn(App)) {
+  ui.dialog(app.phase.name, title, width: :fixed(66), gap: 1, () => {
+    contents(app)
+    if ui.is_pressed(:enter, help: action) { app.proceed() }
+    if ui.is_pressed(:escape, help: "quit") { ui.quit() }
+    ui.key_help()
   })
 }
 
@@ -49,14 +79,14 @@ fn show_outing(outing: Outing, columns: Size) {
 }
 
 fn play(edit app: App) {
-  if ui.every("tick", 1s / ticks_per_second) { app.outing.tick() }
-  if ui.is_pressed(:char(' ')) or ui.is_pressed(:char('5')) { app.outing.sit() }
-  if ui.is_pressed(:escape) { ui.quit() }
+  if ui.every("tick", 1s / ticks_per_second) { app.tick() }
+  if ui.is_pressed(:char(' ')) or ui.is_pressed(:char('5')) { app.sit() }
+  if ui.is_pressed(:escape) { app.pause() }
 
   ui.intercept_keys(event => {
     :key(key, :plain | :shift) = event else return false
     lower: Key = if key is :char(letter) { :char(letter.lower_ascii()) } else { key }
-    app.outing.steer(heading_for(lower) else return false)
+    app.steer(heading_for(lower) else return false)
     true
   })
 }

@@ -19,8 +19,14 @@ fn Game.wait(edit self, ticks: Int) {
   }
 }
 
+fn new_game() -> Game {
+  Game { state: App.new(1), session: ui.Session.new((80, 24)) }
+}
+
+// Starts the first outing, and presses these keys.
 fn after_pressing(keys: Str) -> Game {
-  var game = Game { state: App.new(1), session: ui.Session.new((80, 24)) }
+  var game = new_game()
+  game.press("\r")
   game.press(keys)
   game
 }
@@ -55,8 +61,46 @@ test "the scoreboard follows her first pop" {
 test "the owner whistles twice before the last time" {
   (seconds, whistle) = each((20, "Fweet!"), (10, "Fweet, fweet!"))
   var game = after_pressing("a")
-  while game.state.outing.ticks_left > seconds * 40 + 1 { game.state.outing.tick() }
+  while game.state.outing.ticks_left > seconds * 40 + 1 { game.state.tick() }
   expect not game.screen().contains(whistle)
   game.wait(1)
   expect game.screen().contains(whistle)
+}
+
+test "the clock doesn't start until the briefing is closed" {
+  var game = new_game()
+  game.wait(5)
+  expect game.screen().contains("3 balls, 1 rival, 75 seconds. Get at least 3 home.")
+  expect game.state.outing.ticks_left == 75 * 40
+}
+
+test "Esc pauses, and then Enter carries on or Esc quits" {
+  var game = after_pressing("d\x1b")
+  game.wait(5)
+  expect game.screen().contains("Paused") and not game.session.has_quit()
+  game.press("\r")
+  game.wait(5)
+  expect game.state.outing.ticks_left == 75 * 40 - 5
+  game.press("\x1b")
+  game.press("\x1b")
+  expect game.session.has_quit()
+}
+
+test "the results show both scores, and stay up under running keys" {
+  var game = after_pressing("d")
+  game.wait(65)
+  game.press(" ")
+  while game.state.phase == :playing { game.state.tick() }
+  game.press("dq ")
+  expect game.screen().contains("Longest juggle  1 ") and game.screen().contains("0 of 3")
+  game.press("\r")
+  expect game.screen().contains("level 1") and not game.session.has_quit()
+}
+
+test "a window that's too small pauses the outing" {
+  var game = after_pressing("d")
+  game.session.resize(each((79, 24), (80, 23), (1, 1), (0, 0)))
+  game.wait(5)
+  game.session.resize((300, 90))
+  expect game.screen().contains("Paused")
 }

@@ -28,9 +28,11 @@ fn main() {
   :started(child) = exec.start(program, options) else panic("it didn't start")
   terminal = Exec.stream(child, :input) else panic("it has no terminal")
   var screen = tui.Pane.new(80, 24, 0)
-  wait_for(terminal, edit screen, "Mouth empty")
-  terminal.add("d".bytes)
+  wait_for(terminal, edit screen, "Room for Two Balls")
+  terminal.add("\rd".bytes)
   wait_for(terminal, edit screen, "(best 1)")
+  terminal.add("\x1b".bytes)
+  wait_for(terminal, edit screen, "Paused")
   terminal.add("\x1b".bytes)
 
   // Read to the end, since it can't end while the terminal's buffer is full.
