@@ -7,7 +7,7 @@ import ./rival { Breed }
 pub type Sprite = List<Text>
 
 pub const grass: [Color; 2] = [:rgb(38, 118, 44), :rgb(44, 128, 46)]
-pub const gingham: [Color; 2] = [:rgb(150, 40, 50), :rgb(185, 75, 80)]
+pub const gingham: [Color; 2] = [:rgb(160, 35, 40), :rgb(185, 75, 80)]
 pub const blanket_hem: Color = :rgb(235, 215, 190)
 pub const fence: Color = :rgb(160, 125, 85)
 pub const aim: Color = :rgb(130, 190, 120)
@@ -21,7 +21,7 @@ pub table ink(letter: u8) -> Color? {
   'p'  => :rgb(255, 125, 205)
   'e'  => :rgb(110, 65, 30)
   'b'  => :rgb(175, 120, 65)
-  'd'  => :rgb(10, 62, 30)
+  'd'  => :rgb(22, 44, 30)  // Any greener, and 16 colors would make it the same as the grass.
   'g'  => :rgb(20, 90, 45)
   'l'  => :rgb(95, 170, 70)
   's'  => :rgb(150, 152, 160)
@@ -126,7 +126,9 @@ pub fn obstacle(shape: Shape) -> Sprite {
       "  ssaaaaass  ",
       "    sssss    ",
     ]
-    :hedge => List.filled_by(13, row => if row % 2 == 0 { "ddd" } else { "dld" })
+    :hedge => [
+      "ddd", "dgd", "dlg", "ggd", "dgd", "gld", "dgg", "dgd", "dlg", "ggd", "gld", "dgd", "ddd",
+    ]
     :bench => [
       "ebbbbbbbbbe",
       "eeeeeeeeeee",

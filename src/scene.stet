@@ -31,6 +31,7 @@ pub fn draw(edit frame: Frame, outing: Outing) {
   }
 
   scene.paint_aim(outing)
+  for loose in outing.loose { scene.paint_streak(loose) }
   for other in outing.rivals { scene.paint_rival(other) }
   scene.paint_retriever(outing)
   for loose in outing.loose { scene.paint_ball(loose) }
@@ -134,15 +135,17 @@ fn Scene.paint_dog(edit self, spot: Spot, heading: Heading, pose: Pose, coat: Co
 }
 
 // A ball has a streak behind it for as long as it's rolling.
-fn Scene.paint_ball(edit self, loose: Loose) {
+fn Scene.paint_streak(edit self, loose: Loose) {
+  if not loose.is_rolling() { return }
   (spot, heading) = (loose.spot, loose.heading)
-  if loose.is_rolling() {
-    for back in 1..=3 {
-      @plot(spot.x - back * heading.dx, spot.y - back * heading.dy, art.aim)
-    }
+  for back in 1..=3 {
+    @plot(spot.x - back * heading.dx, spot.y - back * heading.dy, art.aim)
   }
+}
 
-  @stamp(art.ball_sprite(loose.ball, (spot.x / 2 + spot.y / 2) % 2 == 1), spot)
+fn Scene.paint_ball(edit self, loose: Loose) {
+  is_turned = (loose.spot.x + 2 * loose.spot.y) / 4 % 2 == 1
+  @stamp(art.ball_sprite(loose.ball, is_turned), loose.spot)
 }
 
 fn Scene.point_to_unseen_balls(self, edit frame: Frame, outing: Outing) {
