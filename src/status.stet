@@ -72,6 +72,7 @@ pub fn commentary(outing: Outing) -> Text {
     return "Fweet, fweet! Be on the blanket at the last whistle, and her mouthful counts."
   }
 
+  if outing.balls_out().is_empty() { return "She has the last of them. Run to the blanket!" }
   if is_on_blanket(outing.retriever.spot) and not outing.mouth.held.is_empty() {
     return "She won't let go while a ball is still out there. Pop it onto the blanket!"
   }

@@ -1,4 +1,5 @@
 // A Session runs the view with no terminal.
+import ./player
 
 type Game { state: App, session: ui.Session }
 
@@ -103,4 +104,20 @@ test "a window that's too small pauses the outing" {
   game.wait(5)
   game.session.resize((300, 90))
   expect game.screen().contains("Paused")
+}
+
+test "a whole outing can be won from the keyboard" {
+  var game = after_pressing(""), was_called_home = false
+  while game.state.phase == :playing {
+    game.press(
+      ["w", "e", "d", "c", "s", "z", "a", "q"][Int(player.choose_heading(game.state.outing))]
+    )
+    for _ in 0..player.reaction_ticks { game.state.tick() }
+    if game.screen().contains("Run to the blanket!") { was_called_home = true }
+  }
+
+  expect was_called_home
+  expect game.screen().contains("Every ball is home") and game.screen().contains("3 of 3")
+  game.press("\r")
+  expect game.screen().contains("level 2") and game.screen().contains("4 balls")
 }
