@@ -50,6 +50,17 @@ test "the rules hold at every tick of a clumsy outing" (
   }
 }
 
+test "the rules hold through the longest outing, under random keys" {
+  seed = each(0..10)
+  var current = outing_at(hardest, seed), rng = random.new(seed)
+  while not current.is_over() {
+    if rng.below(15) == 0 { current.steer(Heading.all[rng.below(8)]) }
+    before = copy current
+    current.tick()
+    expect_rules(before, current)
+  }
+}
+
 fn expect_rules(before: Outing, after: Outing) {
   expect after.mouth.held.size <= 2
   if before.mouth.held is [_, newer]

@@ -100,8 +100,14 @@ pub fn Outing.tick(edit self) {
   if @home.size + @mouth.held.size == @collection.size or @ticks_left == 0 { @hand_over_mouthful() }
 }
 
+// Those with a ball go first, so that the others see any that they drop before choosing one.
 fn Outing.move_rivals(edit self) {
-  for edit rival in @rivals { rival.act(@park, edit @loose, edit @rng) }
+  had_ball = @rivals.map(rival => rival.ball() is not none)
+  for is_carriers_turn in [true, false] {
+    for at, edit rival in @rivals {
+      if had_ball[at] == is_carriers_turn { rival.act(@park, edit @loose, edit @rng) }
+    }
+  }
 }
 
 fn Outing.grab_ball_in_reach(edit self) {

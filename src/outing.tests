@@ -125,3 +125,17 @@ test "when two rivals reach a ball together, only one gets it" {
   expect outing.rivals[0].ball() == :football
   expect outing.rivals[1].activity == :chasing(Spot { x: 2, y: 18 })
 }
+
+test "a rival turns at once to a nearer ball that another drops" {
+  (near, far) = (Spot { x: 30, y: 18 }, Spot { x: 170, y: 18 })
+  var outing = Outing.new(Setup {
+    park: Park.new([]),
+    start: Spot { x: 0, y: 0 },
+    balls: [(:tennis, near), (:sponge, far)],
+    rivals: [(:dachshund, Spot { x: 40, y: 18 }), (:terrier, near)],
+    ticks: 1000,
+  })
+
+  while outing.rivals[1].activity is not :resting(_) { outing.tick() }
+  expect outing.rivals[0].activity == :chasing(outing.rivals[1].spot)
+}

@@ -65,7 +65,7 @@ pub fn Park.is_open(self, spot: Spot) -> Bool { @ways_home.has(spot) }
 
 // Returns where one step leads, or none if it's blocked. Dogs and balls all move by this.
 pub fn Park.step(self, from: Spot, heading: Heading) -> Spot? {
-  claim if result is some(next) { @is_open(next) }
+  claim if result is some(next) { from.neighbor(heading) == next and @is_open(next) }
   claim if from.neighbor(heading) is some(next) and @is_open(next) { result == next }
 
   next = try from.neighbor(heading)

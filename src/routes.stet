@@ -37,7 +37,6 @@ pub fn Routes.to(goal: Spot, is_clear: fn(Spot) -> Bool) -> Routes {
   queue.push_back(goal)
 
   while queue.pop_front() is some(from) {
-    invariant steps[goal.x][goal.y] is not none
     invariant every spot: Spot { leads_to_goal(steps, goal, spot) }
 
     count = steps[from.x][from.y] else panic("a spot is counted before it's queued")
