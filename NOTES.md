@@ -12,3 +12,16 @@
 4. No ball ever ends up somewhere she can't reach.
 5. No ball vanishes, and none appears from nowhere.
 6. The score never goes down during an outing, and nothing counts after the last whistle.
+
+## Other rules
+- She grabs any ball within about three columns of her, but only while she's running. Pushing against a wall isn't running.
+- A popped ball can't be grabbed for a third of a second.
+- She sidesteps a corner without changing her aim, turns to follow a wall that she meets at a slant, and sits if she meets one head on.
+- A ball is home as soon as it touches the blanket, and stays there. An outing ends early once every ball is home.
+- Dogs don't block each other or the balls, and balls don't collide.
+- A rival measures "nearest" in a straight line, and chooses again at every moment. In a tie it takes the ball that has been loose longer.
+- A ball that hasn't been touched yet, or that a rival has dropped, counts as stopped.
+- Snatching a ball from a rival is a grab like any other, and the rival then rests.
+- The owner gives warning whistles with 20 and 10 seconds left.
+- A failed level, and the sixth, repeat in a new park.
+- Shrinking the window below 80 by 24 pauses the outing.
