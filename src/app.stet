@@ -16,6 +16,26 @@ pub type App {
   pub readonly best: Score = Score {},  // The two parts may come from different outings.
   rng: random.Rng,
 }
+  // The results are only shown for an outing that has ended, and the best scores include it.
+  claim if @phase == :results {
+    @outing.is_over()
+      and @best.balls_home >= @outing.score().balls_home
+      and @best.longest_juggle >= @outing.score().longest_juggle
+  }
+  // Best scores last until the player quits.
+  claim every method {
+    @best.balls_home >= old @best.balls_home and @best.longest_juggle >= old @best.longest_juggle
+  }
+  // She goes up one level for bringing three or more balls home, and the level never changes
+  // otherwise.
+  claim every method {
+    @level
+      == if old @phase == :results and @phase != :results and (old @outing).home.size >= 3 {
+        min(old @level + 1, 6)
+      } else {
+        old @level
+      }
+  }
 
 pub fn App.new(seed: u64) -> App {
   var rng = random.new(seed)
@@ -28,6 +48,14 @@ pub fn App.steer(edit self, heading: Heading) { @outing.steer(heading) }
 pub fn App.sit(edit self) { @outing.sit() }
 
 pub fn App.tick(edit self) {
+  // Nothing moves while a card is up, and otherwise the clock runs until the results are shown.
+  claim if old @phase != :playing {
+    identical(self, old self)
+  } else {
+    @phase == if @outing.is_over() { Phase.results } else { Phase.playing }
+      and ((old @outing).is_over() or @outing.ticks_left == old @outing.ticks_left - 1)
+  }
+
   if @phase != :playing { return }
   @outing.tick()
   if not @outing.is_over() { return }
@@ -44,10 +72,20 @@ pub fn App.pause(edit self) {
   if @phase == :playing { @phase = :paused }
 }
 
-pub fn App.has_passed(self) -> Bool { @outing.score().balls_home >= balls_to_pass }
+pub fn App.has_passed(self) -> Bool {
+  claim result == (@outing.home.size >= 3)
+
+  @outing.score().balls_home >= balls_to_pass
+}
 
 // Starts or resumes the outing, or sets up the next one if it's over.
 pub fn App.proceed(edit self) {
+  claim if old @phase == :results {
+    @phase == :briefing and @outing.score() == Score {}
+  } else {
+    @phase == :playing and identical(@outing, old @outing)
+  }
+
   match @phase {
     :briefing | :playing | :paused => @phase = :playing
     :results => {

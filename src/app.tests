@@ -1,3 +1,7 @@
+import ./ball { Ball }
+import ./ground { Spot }
+import ./outing { Setup }
+import ./park { Park, home }
 import ./player
 
 fn App.play_well(edit self) {
@@ -32,4 +36,27 @@ test "the hardest level repeats" {
   expect app.has_passed()
   app.proceed()
   expect app.level == 6
+}
+
+// Plays an outing of one tick with five balls, of which this many start on the blanket.
+fn App.bring_home(edit self, count: Size) {
+  far = Spot { x: 50, y: 5 }
+  balls = List.filled_by(5, index => (Ball.tennis, if index < count { home } else { far }))
+  @outing = Outing.new(Setup { park: Park.new([]), start: home, balls, ticks: 1 })
+  @sit_it_out()
+}
+
+test "it takes three balls home to pass, however many are left behind" {
+  (balls_home, next_level) = each((0, 3), (1, 3), (2, 3), (3, 4), (4, 4), (5, 4))
+  var app = App { ..App.new(1), level: 3 }
+  app.bring_home(balls_home)
+  expect app.best.balls_home == balls_home and app.has_passed() == (next_level == 4)
+  app.proceed()
+  expect app.level == next_level and app.outing.collection.size == next_level + 2
+}
+
+test "the two best scores may come from different outings" {
+  var app = App { ..App.new(1), best: Score { longest_juggle: 9, balls_home: 1 } }
+  app.bring_home(4)
+  expect app.best == Score { longest_juggle: 9, balls_home: 4 }
 }
