@@ -37,6 +37,9 @@ pub fn Obstacle.covers(self, spot: Spot) -> Bool {
 }
 
 pub fn is_on_blanket(spot: Spot) -> Bool {
+  // Its hem counts, on all four sides.
+  claim result == (183 <= spot.x <= 199 and 11 <= spot.y <= 25)
+
   (spot.x - home.x).abs() <= blanket_half_width and (spot.y - home.y).abs() <= blanket_half_height
 }
 

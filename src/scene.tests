@@ -1,5 +1,5 @@
 import ./outing { Setup }
-import ./park { Park }
+import ./park { Obstacle, Park }
 
 fn outing_with(dog_x: ground.X, balls: [(Ball, Spot)]) -> Outing {
   Outing.new(Setup { park: Park.new([]), start: Spot { x: dog_x, y: 18 }, balls, ticks: 99 })
@@ -35,4 +35,39 @@ test "her aim is dotted out once her mouth is full" {
   expect not lines_of(current)[10].contains("▀  ▀  ▀")
   current.tick()
   expect lines_of(current)[10].contains("▀  ▀  ▀")
+}
+
+// Returns the spots that show one of these colors, on a screen that's wide enough for the whole
+// park.
+fn spots_colored(current: Outing, colors: [Color]) -> Set<Spot> {
+  var frame = Frame.new((columns, rows)), spots = Set<Spot>()
+  draw(edit frame, current)
+  for row, runs in frame.runs() {
+    var column = 0
+    for run in runs {
+      for glyph in run.text.chars {
+        for half, is_inked in [glyph is '▀' | '█', glyph is '▄' | '█'] {
+          if colors.has(if is_inked { run.style.color } else { run.style.background })
+              and ground.X.of(column - verge) is some(x)
+              and ground.Y.of(2 * row + half - verge) is some(y) {
+            spots.add(Spot { x, y })
+          }
+        }
+
+        column += 1
+      }
+    }
+  }
+
+  spots
+}
+
+test "the blanket is drawn on exactly the spots that count as home" {
+  current = outing_with(20, [])
+  lawn = spots_colored(current, [art.grass[0], art.grass[1]])
+  for x in 100..width {
+    for y in 0..height {
+      expect is_on_blanket(Spot { x, y }) != lawn.has(Spot { x, y })
+    }
+  }
 }
