@@ -71,3 +71,44 @@ test "the blanket is drawn on exactly the spots that count as home" {
     }
   }
 }
+
+// There's a tree to the east and a fence to the north, so some of these paths bounce.
+test "the dots show where her oldest ball really goes when it pops" {
+  (heading, start) = (each(Heading.all), Spot { x: 100, y: 11 })
+  (oldest, newest) =
+    each((Ball.tennis, Ball.sponge), (Ball.sponge, Ball.football), (Ball.football, Ball.tennis))
+  var current = Outing.new(Setup {
+    park: Park.new([Obstacle { shape: :tree, center: Spot { x: 116, y: 14 } }]),
+    start,
+    balls: [(oldest, start), (newest, start), (newest, start)],
+    ticks: 999,
+  })
+
+  current.steer(heading)
+  while current.mouth.held.size < 2 { current.tick() }
+  dots = spots_colored(current, [art.aim])
+
+  current.tick()
+  current.sit()
+  expect current.loose[0].ball == oldest and current.loose[0].spot == start
+  var path = Set<Spot>()
+  while current.loose[0].is_rolling() {
+    current.tick()
+    path.add(current.loose[0].spot)
+  }
+
+  expect not dots.is_empty() and path.has_all(dots)
+
+  // The dots are about three spots apart, and she hides those that are under her.
+  for spot in path {
+    expect spot.squared_distance(start) < 50 or dots.any(dot => dot.squared_distance(spot) < 8)
+  }
+}
+
+test "the dots end at the blanket, where the owner would catch the ball" {
+  here = Spot { x: 171, y: 18 }
+  var current = outing_with(171, [(:football, here), (:football, here)])
+  current.steer(:east)
+  while current.mouth.held.size < 2 { current.tick() }
+  expect spots_colored(current, [art.aim]).map(dot => dot.x) == [177, 180, 183]
+}
