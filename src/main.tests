@@ -1,10 +1,13 @@
 // These tests run the real main on a fake terminal. Time is simulated, so waiting takes no time.
+import clock { FakeRandom }
 import sockets { FakeSignals }
 import system { FakeEnv, FakeLog, FakeStdin, FakeStdout }
 import unix { FakeTerminal }
+import extra/tui
 
 with Env = FakeEnv.new(),
   Log = FakeLog.new(),
+  Random = FakeRandom.new(),
   Signals = FakeSignals.new(),
   Stdin = FakeStdin { input: [], stays_open: true },
   Stdout, Console = FakeStdout.new(),
@@ -36,4 +39,37 @@ test "the terminal is put back after SIGTERM" {
 test "it says so if there's no terminal" {
   Terminal.attached = false
   expect main() == 1 and Log.lines.any(line => line.contains("can't use the terminal"))
+}
+
+// Returns the first park as it's drawn. Each `luck` gives the machine different random numbers.
+fn first_park(take arguments: List<Text>, luck: u64) -> Text {
+  (Env.arguments, Random.seed) = (arguments, luck)
+  (Terminal.columns, Stdout.out) = (204, [])
+  Stdin.after(1s, "\r")
+  Stdin.after(1010ms, "\x03")
+  expect main() == 130
+
+  // The program leaves its own screen as it ends.
+  var screen = tui.Pane.new(204, 24, 0)
+  _ = screen.push(Stdout.out.cut_bytes("\x1b[?1049l").0)
+  shown = screen.frame(0).text()
+  expect shown.contains("Whistle 75s") and not shown.contains("level 1")
+  shown
+}
+
+test "the same seed gives the same park each time, and another seed gives another" {
+  run_as_written()
+  park = first_park(["--seed", "7"], luck: 1)
+  expect first_park(["--seed", "7"], luck: 2) == park
+  expect first_park(["--seed", "8"], luck: 1) != park
+}
+
+test "with no seed, the park is new each time" {
+  run_as_written()
+  expect first_park([], luck: 1) != first_park([], luck: 2)
+}
+
+test "a seed that isn't a number is refused" {
+  Env.arguments = ["--seed", "rex"]
+  expect main() == 2 and Stdout.out.is_empty()
 }
