@@ -35,3 +35,8 @@ pub fn Spot.squared_distance(self, other: Spot) -> Int {
   (dx, dy) = (@x - other.x, @y - other.y)
   dx * dx + dy * dy
 }
+
+// One straight step apart.
+pub spec fn Spot.is_beside(self, other: Spot) -> Bool {
+  (@x - other.x).abs() + (@y - other.y).abs() == 1
+}

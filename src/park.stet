@@ -46,9 +46,22 @@ pub fn is_on_blanket(spot: Spot) -> Bool {
 // The routes are frozen because the whole game is copied at each event.
 pub type Park { pub readonly obstacles: List<Obstacle>, ways_home: Frozen<Routes> }
   claim @ways_home.goal == home and @ways_home.has(home)
+  // Open ground leaves out the obstacles, and ends only at one of them or at the fence.
+  claim every spot: Spot {
+    if @ways_home.has(spot) { spot == home or is_clear(@obstacles, spot) }
+  }
+  claim every spot: Spot, next: Spot {
+    if @ways_home.has(spot) and spot.is_beside(next) and is_clear(@obstacles, next) {
+      @ways_home.has(next)
+    }
+  }
+
+fn is_clear(obstacles: [Obstacle], spot: Spot) -> Bool {
+  not obstacles.any(obstacle => obstacle.covers(spot))
+}
 
 pub fn Park.new(take obstacles: List<Obstacle>) -> Park {
-  ways_home = Routes.to(home, spot => not obstacles.any(obstacle => obstacle.covers(spot)))
+  ways_home = Routes.to(home, spot => is_clear(obstacles, spot))
   Park { obstacles, ways_home: Frozen.of(ways_home) }
 }
 

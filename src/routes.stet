@@ -10,6 +10,8 @@ type StepCounts = [[Size?; height]; width]
 pub type Routes { pub readonly goal: Spot, steps: StepCounts }
   claim every spot: Spot { leads_to_goal(@steps, @goal, spot) }
 
+spec fn is_counted(steps: StepCounts, spot: Spot) -> Bool { steps[spot.x][spot.y] is not none }
+
 spec fn is_closer(steps: StepCounts, next: Spot?, than: Int) -> Bool {
   next is some(spot) and steps[spot.x][spot.y] is some(count) and count < than
 }
@@ -31,6 +33,15 @@ spec fn leads_to_goal(steps: StepCounts, goal: Spot, spot: Spot) -> Bool {
 pub fn Routes.to(goal: Spot, is_clear: fn(Spot) -> Bool) -> Routes {
   claim result.goal == goal and result.has(goal)
 
+  // The search enters only clear spots, and misses none that's beside one that it has entered.
+  claim every spot: Spot {
+    if result.has(spot) { spot == goal or is_clear(spot) }
+  }
+
+  claim every spot: Spot, next: Spot {
+    if result.has(spot) and spot.is_beside(next) and is_clear(next) { result.has(next) }
+  }
+
   var steps: StepCounts = [[none; height]; width]
   steps[goal.x][goal.y] = 0
   var queue = Deque<Spot>()
@@ -38,11 +49,32 @@ pub fn Routes.to(goal: Spot, is_clear: fn(Spot) -> Bool) -> Routes {
 
   while queue.pop_front() is some(from) {
     invariant every spot: Spot { leads_to_goal(steps, goal, spot) }
+    invariant every spot: Spot {
+      if is_counted(steps, spot) { spot == goal or is_clear(spot) }
+    }
+
+    invariant every spot: Spot, next: Spot {
+      if is_counted(steps, spot) and spot.is_beside(next) and is_clear(next) {
+        is_counted(steps, next) or queue.items().has(spot)
+      }
+    }
 
     count = steps[from.x][from.y] else panic("a spot is counted before it's queued")
-    for heading in straight_headings {
+    for tried, heading in straight_headings {
       invariant steps[goal.x][goal.y] is not none and steps[from.x][from.y] == count
       invariant every spot: Spot { leads_to_goal(steps, goal, spot) }
+      invariant every spot: Spot {
+        if is_counted(steps, spot) { spot == goal or is_clear(spot) }
+      }
+
+      invariant every spot: Spot, beside: Spot {
+        if is_counted(steps, spot) and spot.is_beside(beside) and is_clear(beside) {
+          is_counted(steps, beside)
+            or queue.items().has(spot)
+            or (spot == from
+              and any way in tried..4 { from.neighbor(straight_headings[way]) == beside })
+        }
+      }
 
       next = from.neighbor(heading) else continue
       if steps[next.x][next.y] is none and is_clear(next) {
