@@ -35,7 +35,7 @@ pub type Outing {
   // The dogs and the balls are on open ground, all of which is connected.
   claim @park.is_open(@retriever.spot)
   claim every loose in @loose { @park.is_open(loose.spot) }
-  claim every rival in @rivals { @park.is_open(rival.spot) }
+  claim every rival in @rivals { @park.is_open(rival.spot) and rival.knows_its_way(@park) }
   claim @juggle <= @longest_juggle
   // Every ball of the collection is in exactly one place.
   claim every kind: Ball {

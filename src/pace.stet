@@ -10,15 +10,16 @@ const straight_step = 1000
 const diagonal_step = 1414
 
 // The progress that a dog or a ball has made toward its next spot.
-pub data Stride { progress: Int = 0 }
+pub data Stride { progress: Progress = 0 }
+type Progress = Int where 0 <= it < diagonal_step
 
 // Adds a tick's progress, and returns true if that completes a step.
 pub fn Stride.advance(edit self, speed: Speed, heading: Heading) -> Bool {
   length = if heading.is_diagonal() { diagonal_step } else { straight_step }
-  @progress += speed
-  if @progress < length { return false }
-  @progress -= length
-  true
+  covered = @progress + speed
+  is_complete = covered >= length
+  @progress = if is_complete { covered - length } else { covered }
+  is_complete
 }
 
 test "a diagonal run is no faster than a straight one" {

@@ -88,6 +88,25 @@ pub fn Park.step(self, from: Spot, heading: Heading) -> Spot? {
   if @is_open(next) { next } else { none }
 }
 
+// These routes start from every open spot, and from no other.
+pub spec fn Park.is_mapped_by(self, routes: Routes) -> Bool {
+  every spot: Spot { routes.has(spot) == @is_open(spot) }
+}
+
+pub fn Park.routes_to(self, goal: Spot) -> Routes {
+  claim result.goal == goal
+  claim if @is_open(goal) { @is_mapped_by(result) }
+
+  routes = Routes.to(goal, spot => @is_open(spot))
+  prove every spot: Spot {
+    if @is_open(spot) { routes.has(spot) == routes.has(home) }
+  } by {
+    reaches_all_or_none(self, routes, spot)
+  }
+
+  routes
+}
+
 // Returns the open spot that's closest to this one.
 pub fn Park.open_spot_near(self, wanted: Spot) -> Spot {
   claim @is_open(result)
@@ -150,5 +169,20 @@ pub proof fn open_ground_is_connected(park: Park, from: Spot, to: Spot) {
       and to.neighbor(heading) is some(next) {
     open_ground_is_connected(park, from, next)
     one_more_step(park, from, way(park, from, next), reversed(heading))
+  }
+}
+
+// A search that stops only where open ground does reaches an open spot just if it reaches home.
+proof fn reaches_all_or_none(park: Park, routes: Routes, spot: Spot) {
+  require park.is_open(spot)
+  require every from: Spot, next: Spot {
+    if routes.has(from) and from.is_beside(next) and park.is_open(next) { routes.has(next) }
+  }
+
+  claim routes.has(spot) == routes.has(home)
+  decreases park.ways_home.steps_from(spot) else 0
+
+  if spot != home {
+    reaches_all_or_none(park, routes, park.ways_home.next_spot(spot))
   }
 }

@@ -34,6 +34,14 @@ pub fn Rival.ball(self) -> Ball? {
   if @activity is :carrying(ball, _) { ball } else { none }
 }
 
+// It's on open ground, as is the place that it's taking a ball to, and its routes are for this
+// park.
+pub spec fn Rival.knows_its_way(self, park: Park) -> Bool {
+  park.is_open(@spot)
+    and (if @activity is :carrying(_, to) { park.is_open(to) } else { true })
+    and (if @routes is some(routes) { park.is_mapped_by(routes) } else { true })
+}
+
 // A ball has stopped at `target`, and none has stopped any nearer, as the crow flies.
 spec fn is_nearest_stopped(balls: [Loose], from: Spot, target: Spot) -> Bool {
   (any ball in balls { ball.spot == target and not ball.is_rolling() }) and every other in balls {
@@ -49,6 +57,9 @@ fn find_nearest_stopped(balls: [Loose], from: Spot) -> Size? {
 
 // Moves the rival on by one tick. It chooses its ball again at each one.
 pub fn Rival.act(edit self, park: Park, edit balls: List<Loose>, edit rng: random.Rng) {
+  proved require @knows_its_way(park) and every ball in balls { park.is_open(ball.spot) }
+  claim @knows_its_way(park)
+
   // It only chases the nearest ball that has stopped, and only picks that one up.
   claim if @activity is :chasing(target) { is_nearest_stopped(old balls, old @spot, target) }
   claim if @ball() is not none and (old self).ball() is none {
@@ -88,6 +99,8 @@ pub fn Rival.surrender(edit self) -> Ball? {
 fn Rival.rest(edit self) { @activity = :resting(@breed.rest_seconds * ticks_per_second) }
 
 fn Rival.chase(edit self, park: Park, edit balls: List<Loose>, edit rng: random.Rng) {
+  proved require @knows_its_way(park) and every ball in balls { park.is_open(ball.spot) }
+
   at = find_nearest_stopped(balls, @spot) else {
     @activity = :watching
     return
@@ -110,12 +123,17 @@ fn Rival.hiding_place(self, park: Park, edit rng: random.Rng) -> Spot {
 }
 
 fn Rival.run_toward(edit self, goal: Spot, park: Park) {
+  proved require @knows_its_way(park) and park.is_open(goal) and goal != @spot
+
+  // It always has a route, so neither panic below can happen.
+  claim never panics except [Routes.to]
+
   if not @stride.advance(@breed.speed, @heading) { return }
 
   routes = if @routes is some(known) and known.goal == goal {
     known
   } else {
-    Frozen.of(Routes.to(goal, spot => park.is_open(spot)))
+    Frozen.of(park.routes_to(goal))
   }
 
   @heading = routes.heading_from(@spot) else panic("open ground is connected")

@@ -91,6 +91,18 @@ pub fn Routes.steps_from(self, spot: Spot) -> Size? { @steps[spot.x][spot.y] }
 
 pub fn Routes.has(self, spot: Spot) -> Bool { @steps_from(spot) is not none }
 
+// The next spot on a walk to the goal by straight steps.
+pub spec fn Routes.next_spot(self, spot: Spot) -> Spot {
+  claim if @steps_from(spot) is some(before) and spot != @goal {
+    spot.is_beside(result) and @steps_from(result) is some(after) and after < before
+  }
+
+  count = @steps_from(spot) else return spot
+  heading = straight_headings.first_where(way => is_closer(@steps, spot.neighbor(way), count))
+    else return spot
+  spot.neighbor(heading) else spot
+}
+
 // Returns the heading that gains the most, or none at the goal or where there's no way to it.
 pub fn Routes.heading_from(self, spot: Spot) -> Heading? {
   claim (result is not none) == (@has(spot) and spot != @goal)
