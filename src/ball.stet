@@ -38,6 +38,8 @@ pub fn Loose.popped(ball: Ball, spot: Spot, heading: Heading) -> Loose {
 
 pub fn Loose.is_rolling(self) -> Bool { @speed > 0 }
 
+pub spec fn rolling(balls: [Loose]) -> [Loose] { balls.filter(ball => ball.is_rolling()) }
+
 pub fn Loose.can_be_grabbed(self) -> Bool { @flight_left == 0 }
 
 // Moves the ball on by one tick.

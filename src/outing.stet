@@ -1,6 +1,8 @@
 // One trip to the park.
+part tick_rules
+
 import random
-import ./ball { Ball, Loose }
+import ./ball { Ball, Loose, rolling }
 import ./ground { Heading, Spot }
 import ./mouth { Mouth }
 import ./park { Park, is_on_blanket }
@@ -102,11 +104,20 @@ pub fn Outing.tick(edit self) {
 
 // Those with a ball go first, so that the others see any that they drop before choosing one.
 fn Outing.move_rivals(edit self) {
+  claim @field().has_moved_rivals((old self).field())
+
+  spec before = @field()
   had_ball = @rivals.map(rival => rival.ball() is not none)
-  for is_carriers_turn in [true, false] {
-    for at, edit rival in @rivals {
-      if had_ball[at] == is_carriers_turn { rival.act(@park, edit @loose, edit @rng) }
-    }
+  for at in 0..@rivals.size {
+    invariant @field().is_partway(before, carriers: at, others: 0)
+
+    if had_ball[at] { @rivals[at].act(@park, edit @loose, edit @rng) }
+  }
+
+  for at in 0..@rivals.size {
+    invariant @field().is_partway(before, carriers: @rivals.size, others: at)
+
+    if not had_ball[at] { @rivals[at].act(@park, edit @loose, edit @rng) }
   }
 }
 

@@ -139,3 +139,23 @@ test "a rival turns at once to a nearer ball that another drops" {
   while outing.rivals[1].activity is not :resting(_) { outing.tick() }
   expect outing.rivals[0].activity == :chasing(outing.rivals[1].spot)
 }
+
+test "each of three rivals fetches the ball nearest to it, drops it, rests and goes again" {
+  var outing = Outing.new(Setup {
+    park: Park.new([]),
+    start: Spot { x: 0, y: 0 },
+    balls: Ball.all.map(ball => (ball, Spot { x: 50 + 55 * Int(ball), y: 18 })),
+    rivals: Breed.all.map(breed => (breed, Spot { x: 55 + 55 * Int(breed), y: 18 })),
+    ticks: 1000,
+  })
+
+  at = each(0..3)
+  while outing.rivals[at].ball() is none and not outing.is_over() { outing.tick() }
+  expect outing.rivals[at].ball() == Ball.all[at]
+  while outing.rivals[at].ball() is not none and not outing.is_over() { outing.tick() }
+  expect outing.loose.has(Loose.lying(Ball.all[at], outing.rivals[at].spot))
+  outing.wait([6, 8, 7][at] * 40 - 1)
+  expect outing.rivals[at].activity is :resting(_)
+  outing.wait(2)
+  expect outing.rivals[at].activity is :chasing(_) | :carrying(_, _)
+}

@@ -13,8 +13,23 @@ const diagonal_step = 1414
 pub data Stride { progress: Progress = 0 }
 type Progress = Int where 0 <= it < diagonal_step
 
+// This is `before` one tick later, and a step was taken just if there was enough progress for one.
+pub spec fn Stride.follows(
+  self,
+  before: Stride,
+  speed: Int,
+  heading: Heading,
+  has_stepped: Bool,
+) -> Bool {
+  length = if heading.dx == 0 or heading.dy == 0 { 1000 } else { 1414 }
+  has_stepped == (before.progress + speed >= length)
+    and @progress == before.progress + speed - if has_stepped { length } else { 0 }
+}
+
 // Adds a tick's progress, and returns true if that completes a step.
 pub fn Stride.advance(edit self, speed: Speed, heading: Heading) -> Bool {
+  claim @follows(old self, speed, heading, result)
+
   length = if heading.is_diagonal() { diagonal_step } else { straight_step }
   covered = @progress + speed
   is_complete = covered >= length

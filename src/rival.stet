@@ -1,6 +1,6 @@
 // The other dogs, who run off with any ball that stops.
 import random
-import ./ball { Ball, Loose }
+import ./ball { Ball, Loose, rolling }
 import ./ground { Heading, Spot }
 import ./pace { Speed, Stride, ticks_per_second }
 import ./park { Park, home }
@@ -42,6 +42,52 @@ pub spec fn Rival.knows_its_way(self, park: Park) -> Bool {
     and (if @routes is some(routes) { park.is_mapped_by(routes) } else { true })
 }
 
+pub spec fn Rival.is_free(self) -> Bool { @activity is :watching | :chasing(_) }
+
+// It has run for one tick at its breed's speed, and any step that it took shortened its way there.
+spec fn Rival.has_run_toward(self, before: Rival, goal: Spot) -> Bool {
+  has_stepped = @spot != before.spot
+  @stride.follows(before.stride, @breed.speed, before.heading, has_stepped)
+    and if has_stepped {
+      before.spot.neighbor(@heading) == @spot
+        and @routes is some(routes)
+        and routes.goal == goal
+        and routes.steps_from(before.spot) is some(far)
+        and routes.steps_from(@spot) is some(near)
+        and near < far
+    } else {
+      true
+    }
+}
+
+pub spec fn Rival.is_starting_to_rest(self) -> Bool {
+  @activity is :resting(ticks) and ticks == @breed.rest_seconds * ticks_per_second
+}
+
+// This is `before` after exactly one tick of whatever it was doing.
+pub spec fn Rival.has_had_turn(self, before: Rival) -> Bool {
+  is_still = @spot == before.spot
+  @breed == before.breed and match before.activity {
+    :watching | :chasing(_) => match @activity {
+      :chasing(target) => @has_run_toward(before, target)
+      :watching | :carrying(_, _) => is_still
+      :resting(_) => false
+    }
+    :carrying(_, to) if before.spot == to => is_still and @is_starting_to_rest()
+    :carrying(_, to) => @activity == before.activity and @has_run_toward(before, to)
+    :resting(ticks) if ticks <= 1 => is_still and @activity == :watching
+    :resting(ticks) => is_still and @activity is :resting(left) and left == ticks - 1
+  }
+}
+
+pub spec fn Rival.has_picked_up(self, before: Rival, ball: Loose) -> Bool {
+  before.is_free() and before.spot == ball.spot and @ball() == ball.ball and not ball.is_rolling()
+}
+
+pub spec fn Rival.is_about_to_drop(self, ball: Loose) -> Bool {
+  @activity == :carrying(ball.ball, @spot) and ball == Loose.lying(ball.ball, @spot)
+}
+
 // A ball has stopped at `target`, and none has stopped any nearer, as the crow flies.
 spec fn is_nearest_stopped(balls: [Loose], from: Spot, target: Spot) -> Bool {
   (any ball in balls { ball.spot == target and not ball.is_rolling() }) and every other in balls {
@@ -59,6 +105,7 @@ fn find_nearest_stopped(balls: [Loose], from: Spot) -> Size? {
 pub fn Rival.act(edit self, park: Park, edit balls: List<Loose>, edit rng: random.Rng) {
   proved require @knows_its_way(park) and every ball in balls { park.is_open(ball.spot) }
   claim @knows_its_way(park)
+  claim @has_had_turn(old self)
 
   // It only chases the nearest ball that has stopped, and only picks that one up.
   claim if @activity is :chasing(target) { is_nearest_stopped(old balls, old @spot, target) }
@@ -75,6 +122,16 @@ pub fn Rival.act(edit self, park: Park, edit balls: List<Loose>, edit rng: rando
   // It never spoils a juggle by touching a rolling ball.
   claim every ball in old balls {
     if ball.is_rolling() { balls.has(ball) }
+  }
+
+  claim rolling(balls) == rolling(old balls)
+
+  // The balls change only by one that it picks up or drops where it stands.
+  claim every ball in old balls { balls.has(ball) or @has_picked_up(old self, ball) }
+  claim every ball in balls { (old balls).has(ball) or (old self).is_about_to_drop(ball) }
+  claim if (old self).is_free() {
+    (every ball in balls { (old balls).has(ball) })
+      and (@ball() is none or any ball in old balls { @has_picked_up(old self, ball) })
   }
 
   match @activity {
