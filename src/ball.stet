@@ -24,8 +24,9 @@ pub type Loose {
   pub readonly heading: Heading = :east,
   speed: Speed = 0,
   stride: Stride = Stride {},
-  flight_left: Size = 0,
+  pub readonly flight_left: Size = 0,
 }
+  claim @flight_left <= flight_ticks
 
 pub fn Loose.lying(ball: Ball, spot: Spot) -> Loose { Loose { ball, spot } }
 
@@ -54,6 +55,9 @@ pub fn Loose.roll(edit self, park: Park) {
     @speed == 0 and @spot == old @spot
   }
 
+  // Whether or not it's still rolling, it gets a tick closer to being grabbed again.
+  claim @flight_left == max(old @flight_left - 1, 0)
+
   if @flight_left > 0 { @flight_left -= 1 }
   if not @is_rolling() { return }
 
@@ -63,6 +67,15 @@ pub fn Loose.roll(edit self, park: Park) {
 
   slower = @speed - @speed.ceil_div(@ball.glide)
   @speed = if slower < slowest_roll { 0 } else { slower }
+}
+
+// For claims, which can't call a method that edits.
+pub fn Loose.after_roll(self, park: Park) -> Loose {
+  claim never panics
+
+  var ball = self
+  ball.roll(park)
+  ball
 }
 
 fn Loose.bounce(edit self, park: Park) {

@@ -89,17 +89,54 @@ pub fn Outing.tick(edit self) {
   claim @score().balls_home >= (old self).score().balls_home
   claim @score().longest_juggle >= (old self).score().longest_juggle
 
+  spec is_on = not (old self).is_over()
+  spec due = (old self).next_grab()
+  claim if is_on { @retriever == due.dog }
+
+  // Her mouth changes only by one grab, or by handing over its balls when it's time to.
+  claim if is_on {
+    @mouth.held == if @is_time_to_let_go() { [] } else { due.mouthful() }
+  }
+
+  // A ball gets home only by touching the blanket, or by being handed over.
+  claim if is_on {
+    @home
+      == old @home
+        + on_blanket(due.loose_after())
+        + if @is_time_to_let_go() { due.mouthful() } else { [] }
+  }
+
+  // Each pop adds one to the juggle, which breaks just when no ball is rolling.
+  claim if is_on {
+    @juggle == due.popped().size + if rolling(due.field.loose).size > 0 { old @juggle } else { 0 }
+  }
+
+  claim @longest_juggle == max(old @longest_juggle, @juggle)
+
+  // Every rival has one turn, and the loose balls are those that the grab and the rivals left.
+  claim if is_on { @field().has_moved_rivals(due.field_after()) }
+
   if @is_over() { return }
   @ticks_left -= 1
   @retriever.run(@park)
-  for edit loose in @loose { loose.roll(@park) }
-  if not @loose.any(loose => loose.is_rolling()) { @juggle = 0 }
+  @roll_balls()
+  prove identical(@grab_now(), due)
   @grab_ball_in_reach()
   @gather_on_blanket()
+  prove identical(@field(), due.field_after())
   @move_rivals()
+  proof counts_add_up(self)
 
   // She won't let go while a ball is still out, until the last whistle makes her.
   if @home.size + @mouth.held.size == @collection.size or @ticks_left == 0 { @hand_over_mouthful() }
+}
+
+fn Outing.roll_balls(edit self) {
+  claim @loose == (old @loose).map(ball => ball.after_roll(@park))
+  claim @juggle == if rolling(@loose).size > 0 { old @juggle } else { 0 }
+
+  for edit loose in @loose { loose.roll(@park) }
+  if not @loose.any(loose => loose.is_rolling()) { @juggle = 0 }
 }
 
 // Those with a ball go first, so that the others see any that they drop before choosing one.
@@ -122,6 +159,12 @@ fn Outing.move_rivals(edit self) {
 }
 
 fn Outing.grab_ball_in_reach(edit self) {
+  spec due = (old self).grab_now()
+  claim @mouth.held == due.mouthful() and @loose == due.loose_after()
+  claim identical(@rivals, due.rivals_after())
+  claim @juggle == old @juggle + due.popped().size
+  claim @longest_juggle == max(old @longest_juggle, @juggle)
+
   ball = take_ball_in_reach(@retriever, edit @loose, edit @rivals) else return
   if grab(ball, @retriever, edit @mouth, edit @loose) {
     @juggle += 1
@@ -170,13 +213,28 @@ fn grab(ball: Ball, retriever: Retriever, edit mouth: Mouth, edit loose: List<Lo
 // The owner catches every ball that touches the blanket.
 fn Outing.gather_on_blanket(edit self) {
   claim not @loose.any(loose => is_on_blanket(loose.spot))
+  claim @loose == off_blanket(old @loose) and @home == old @home + on_blanket(old @loose)
 
-  while @loose.find_where(loose => is_on_blanket(loose.spot)) is some(at) {
-    @home.push(@loose.remove(at).ball)
+  for at, loose in @loose {
+    invariant @home == old @home + on_blanket(@loose[..at])
+    invariant every kind: Ball {
+      @home.count(ball => ball == kind) + off_blanket(@loose[..at]).count(ball => ball.ball == kind)
+        == (old @home).count(ball => ball == kind) + @loose[..at].count(ball => ball.ball == kind)
+    }
+
+    if is_on_blanket(loose.spot) { @home.push(loose.ball) }
   }
+
+  @loose.retain(loose => not is_on_blanket(loose.spot))
 }
 
 fn Outing.hand_over_mouthful(edit self) {
+  claim if is_on_blanket(@retriever.spot) {
+    @mouth.held.is_empty() and @home == old @home + old @mouth.held
+  } else {
+    @mouth.held == old @mouth.held and @home == old @home
+  }
+
   if not is_on_blanket(@retriever.spot) { return }
   while @mouth.release() is some(ball) { @home.push(ball) }
 }

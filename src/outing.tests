@@ -159,3 +159,45 @@ test "each of three rivals fetches the ball nearest to it, drops it, rests and g
   outing.wait(2)
   expect outing.rivals[at].activity is :chasing(_) | :carrying(_, _)
 }
+
+test "a ball that's lying still doesn't break the juggle while another rolls" {
+  var outing = running_from(0, [(:tennis, 5), (:sponge, 10), (:football, 15), (:sponge, 150)])
+  outing.wait(45)
+  while outing.mouth.held != [:football, :tennis] {
+    expect outing.juggle == 1
+    outing.tick()
+  }
+
+  expect outing.juggle == 2 and not outing.loose[0].is_rolling()
+}
+
+test "she keeps her mouthful while a rival has the last ball, until the last whistle" {
+  (start, far) = (Spot { x: 180, y: 18 }, Spot { x: 50, y: 18 })
+  var outing = Outing.new(Setup {
+    park: Park.new([]),
+    start,
+    balls: [(:tennis, start), (:sponge, start), (:football, far)],
+    rivals: [(:dachshund, far)],
+    ticks: 20,
+  })
+
+  outing.steer(:east)
+  outing.wait(19)
+  expect is_on_blanket(outing.retriever.spot)
+  expect outing.loose.is_empty() and outing.rivals[0].ball() == :football
+  expect outing.home.is_empty() and outing.mouth.held == [:tennis, :sponge]
+  outing.tick()
+  expect outing.home == [:tennis, :sponge] and outing.mouth.held.is_empty()
+}
+
+test "of several balls in reach, she takes one at a time, and a rival's last" {
+  var outing = with_thieves(1)
+  outing.tick()
+  outing.retriever = Retriever.new(Spot { x: 5, y: 18 })
+  outing.loose[0] = Loose.lying(:tennis, Spot { x: 3, y: 18 })
+  outing.steer(:north)
+  for held in [List.filled(1, Ball.tennis), [:tennis, :sponge], [:sponge, :football]] {
+    outing.tick()
+    expect outing.mouth.held == held
+  }
+}

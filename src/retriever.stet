@@ -36,6 +36,15 @@ pub fn Retriever.run(edit self, park: Park) {
   if @is_running and @stride.advance(running_speed, @heading) { @take_step(park) }
 }
 
+// For claims, which can't call a method that edits.
+pub fn Retriever.after_run(self, park: Park) -> Retriever {
+  claim never panics
+
+  var dog = self
+  dog.run(park)
+  dog
+}
+
 fn Retriever.take_step(edit self, park: Park) {
   // She can take any step that a ball can.
   claim if park.step(old @spot, old @heading) is some(ahead) { @spot == ahead }

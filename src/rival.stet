@@ -153,6 +153,16 @@ pub fn Rival.surrender(edit self) -> Ball? {
   ball
 }
 
+// For claims, which can't call a method that edits.
+pub fn Rival.after_surrender(self) -> Rival {
+  claim never panics
+  claim if @ball() is not none { result.is_starting_to_rest() and result.spot == @spot }
+
+  var rival = self
+  _ = rival.surrender()
+  rival
+}
+
 fn Rival.rest(edit self) { @activity = :resting(@breed.rest_seconds * ticks_per_second) }
 
 fn Rival.chase(edit self, park: Park, edit balls: List<Loose>, edit rng: random.Rng) {

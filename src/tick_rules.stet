@@ -73,3 +73,105 @@ spec fn Field.is_partway(self, before: Field, carriers: Int, others: Int) -> Boo
       }
     }
 }
+
+// The point in a tick when she and the balls have moved, and she's about to grab.
+spec data Grab { dog: Retriever, held: [Ball], field: Field }
+
+spec fn Outing.grab_now(self) -> Grab {
+  Grab { dog: @retriever, held: @mouth.held, field: @field() }
+}
+
+spec fn Outing.next_grab(self) -> Grab {
+  Grab {
+    dog: @retriever.after_run(@park),
+    held: @mouth.held,
+    field: Field { rivals: @rivals, loose: @loose.map(ball => ball.after_roll(@park)) },
+  }
+}
+
+spec fn Grab.reaches(self, spot: Spot) -> Bool {
+  @dog.is_running and @dog.spot.squared_distance(spot) <= 10
+}
+
+// She takes the first loose ball that she can, or else robs the first rival that she can.
+spec fn Grab.loose_at(self) -> Int? {
+  @field.loose.find_where(ball => ball.flight_left == 0 and @reaches(ball.spot))
+}
+
+spec fn Grab.thief_at(self) -> Int? {
+  if @loose_at() is not none { return none }
+  @field.rivals.find_where(rival => rival.ball() is not none and @reaches(rival.spot))
+}
+
+spec fn Grab.taken(self) -> Ball? {
+  if @loose_at() is some(at) {
+    @field.loose[at].ball
+  } else {
+    @field.rivals[try @thief_at()].ball()
+  }
+}
+
+// A third ball shoots the oldest out from where she is, the way she's running.
+spec fn Grab.popped(self) -> [Loose] {
+  if @taken() is not none and @held is [oldest, _] {
+    [Loose.popped(oldest, @dog.spot, @dog.heading)]
+  } else {
+    []
+  }
+}
+
+spec fn Grab.mouthful(self) -> [Ball] {
+  taken = @taken() else return @held
+  if @held is [_, newer] { [newer, taken] } else { @held + [taken] }
+}
+
+spec fn Grab.loose_after(self) -> [Loose] {
+  if @loose_at() is some(at) {
+    @field.loose.without(at) + @popped()
+  } else {
+    @field.loose + @popped()
+  }
+}
+
+// A rival that she robs lies down to rest.
+spec fn Grab.rivals_after(self) -> [Rival] {
+  at = @thief_at() else return @field.rivals
+  @field.rivals.with_item_at(at, @field.rivals[at].after_surrender())
+}
+
+spec fn on_blanket(loose: [Loose]) -> [Ball] {
+  loose.filter(ball => is_on_blanket(ball.spot)).map(ball => ball.ball)
+}
+
+spec fn off_blanket(loose: [Loose]) -> [Loose] {
+  loose.filter(ball => not is_on_blanket(ball.spot))
+}
+
+// What the grab and then the owner leave for the rivals.
+spec fn Grab.field_after(self) -> Field {
+  Field { rivals: @rivals_after(), loose: off_blanket(@loose_after()) }
+}
+
+// She's on the blanket, and either no ball is loose or with a rival, or it's the last whistle.
+spec fn Outing.is_time_to_let_go(self) -> Bool {
+  is_on_blanket(@retriever.spot)
+    and (@ticks_left == 0 or (@loose.size == 0 and every rival in @rivals { rival.ball() is none }))
+}
+
+// Since no ball is lost, those at home and in her mouth are all of them just if none is out.
+proof fn counts_add_up(outing: Outing) {
+  claim outing.collection.size
+    == outing.mouth.held.size
+      + outing.loose.size
+      + outing.rivals.count(rival => rival.ball() is not none)
+      + outing.home.size
+
+  prove outing.collection.size
+    == Ball.all.sum(kind => outing.collection.count(ball => ball == kind))
+  prove outing.home.size == Ball.all.sum(kind => outing.home.count(ball => ball == kind))
+  prove outing.mouth.held.size
+    == Ball.all.sum(kind => outing.mouth.held.count(ball => ball == kind))
+  prove outing.loose.size == Ball.all.sum(kind => outing.loose.count(loose => loose.ball == kind))
+  prove outing.rivals.count(rival => rival.ball() is not none)
+    == Ball.all.sum(kind => outing.rivals.count(rival => rival.ball() == kind))
+}
