@@ -26,13 +26,19 @@ pub type Loose {
   stride: Stride = Stride {},
   pub readonly flight_left: Size = 0,
 }
-  claim @flight_left <= flight_ticks
+  // No ball is out of her reach for more than about a third of a second.
+  claim @flight_left <= 14
 
-pub fn Loose.lying(ball: Ball, spot: Spot) -> Loose { Loose { ball, spot } }
+pub fn Loose.lying(ball: Ball, spot: Spot) -> Loose {
+  claim result.ball == ball and result.spot == spot
+  claim result.flight_left == 0 and not result.is_rolling()
+
+  Loose { ball, spot }
+}
 
 pub fn Loose.popped(ball: Ball, spot: Spot, heading: Heading) -> Loose {
   claim result.ball == ball and result.spot == spot
-  claim result.heading == heading and result.is_rolling()
+  claim result.heading == heading and result.is_rolling() and result.flight_left == 14
 
   Loose { ball, spot, heading, speed: ball.pop_speed, flight_left: flight_ticks }
 }
@@ -47,6 +53,15 @@ pub fn Loose.can_be_grabbed(self) -> Bool { @flight_left == 0 }
 pub fn Loose.roll(edit self, park: Park) {
   claim @ball == old @ball
   claim if park.is_open(old @spot) { park.is_open(@spot) }
+
+  // It goes straight on, a spot at a time, and turns only where that way is blocked.
+  claim if park.step(old @spot, old @heading) is some(ahead) {
+    @heading == old @heading
+      and (@spot == old @spot or @spot == ahead)
+      and (old @speed == 0 or @stride.follows(old @stride, old @speed, @heading, @spot == ahead))
+  } else {
+    @spot == old @spot
+  }
 
   // A rolling ball always slows down, and a stopped one stays put.
   claim if (old self).is_rolling() {

@@ -47,6 +47,25 @@ pub type Outing {
         + @rivals.count(rival => rival.ball() == kind)
         + @home.count(ball => ball == kind)
   }
+  // The score never goes down, a ball that's home stays there, and nothing counts after the end.
+  claim every pub method {
+    (old @home).is_prefix_of(@home)
+      and @longest_juggle >= old @longest_juggle
+      and @ticks_left <= old @ticks_left
+      and (not (old self).is_over() or @score() == (old self).score())
+  }
+  // She lets go of a ball only to make room for a third, or as the outing ends. The oldest goes
+  // first.
+  claim every pub method {
+    @mouth.held == old @mouth.held
+      or (@mouth.held is [_] and (old @mouth.held).is_empty())
+      or (@mouth.held is [older, _] and (old @mouth.held).last() == older)
+      or (@mouth.held.is_empty() and @is_over())
+  }
+  // The park and the collection never change.
+  claim every method {
+    identical(@park, old @park) and @collection == old @collection
+  }
 
 // Anything that would start in an obstacle starts beside it.
 pub fn Outing.new(setup: Setup) -> Outing {
@@ -62,9 +81,20 @@ pub fn Outing.new(setup: Setup) -> Outing {
   }
 }
 
-pub fn Outing.steer(edit self, heading: Heading) { @retriever.steer(heading, @park) }
+pub fn Outing.steer(edit self, heading: Heading) {
+  claim identical(self, Outing { ..old self, retriever: @retriever })
+  claim @retriever.heading == heading and @retriever.spot == old @retriever.spot
+  claim if @park.step(@retriever.spot, heading) is not none { @retriever.is_running }
 
-pub fn Outing.sit(edit self) { @retriever.sit() }
+  @retriever.steer(heading, @park)
+}
+
+pub fn Outing.sit(edit self) {
+  claim identical(self, Outing { ..old self, retriever: @retriever })
+  claim not @retriever.is_running and @retriever.spot == old @retriever.spot
+
+  @retriever.sit()
+}
 
 // Returns the balls that she has yet to fetch, whether they're loose or a rival has them.
 pub fn Outing.balls_out(self) -> List<(Ball, Spot)> {
@@ -74,9 +104,17 @@ pub fn Outing.balls_out(self) -> List<(Ball, Spot)> {
 
 pub fn Outing.is_every_ball_home(self) -> Bool { @home.size == @collection.size }
 
-pub fn Outing.is_over(self) -> Bool { @ticks_left == 0 or @is_every_ball_home() }
+pub fn Outing.is_over(self) -> Bool {
+  // It ends early just when there's no ball on the grass or in any dog's mouth.
+  claim result == (@ticks_left == 0 or (@mouth.held.is_empty() and @field().has_no_ball()))
+
+  proof counts_add_up(self)
+  @ticks_left == 0 or @is_every_ball_home()
+}
 
 pub fn Outing.score(self) -> Score {
+  claim result.longest_juggle == @longest_juggle and result.balls_home == @home.size
+
   Score { longest_juggle: @longest_juggle, balls_home: @home.size }
 }
 
@@ -96,6 +134,15 @@ pub fn Outing.tick(edit self) {
   // Her mouth changes only by one grab, or by handing over its balls when it's time to.
   claim if is_on {
     @mouth.held == if @is_time_to_let_go() { [] } else { due.mouthful() }
+  }
+
+  // Once a ball's short flight is over, running over it gets her a ball, even if it has stopped.
+  claim if is_on and @retriever.is_running {
+    every ball in old @loose {
+      if ball.flight_left <= 1 and not ball.is_rolling() and ball.spot == @retriever.spot {
+        due.taken() is not none
+      }
+    }
   }
 
   // A ball gets home only by touching the blanket, or by being handed over.

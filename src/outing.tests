@@ -1,3 +1,5 @@
+import ./park { Obstacle }
+
 // She runs east along the row that leads to the blanket, with these balls in her way.
 fn running_from(x: ground.X, balls: [(Ball, ground.X)], ticks: Size = 1000) -> Outing {
   var outing = Outing.new(Setup {
@@ -200,4 +202,26 @@ test "of several balls in reach, she takes one at a time, and a rival's last" {
     outing.tick()
     expect outing.mouth.held == held
   }
+}
+
+test "a ball that stops at her feet can be grabbed again, once its flight is over" {
+  // The hedges leave a lane that's one spot wide, so a sponge ball stops almost at once.
+  start = Spot { x: 50, y: 18 }
+  var outing = Outing.new(Setup {
+    park: Park.new([48, 52].map(x => Obstacle { shape: :hedge, center: Spot { ..start, x } })),
+    start,
+    balls: [(:tennis, start), (:sponge, start)],
+    ticks: 99,
+  })
+
+  outing.loose[1] = Loose.popped(:sponge, start, :east)
+  for tick in 1..14 {
+    outing.steer(if tick % 6 < 3 { :north } else { :south })
+    outing.tick()
+    expect outing.mouth.held == [:tennis]
+  }
+
+  expect not outing.loose[0].is_rolling()
+  outing.tick()
+  expect outing.mouth.held == [:tennis, :sponge]
 }

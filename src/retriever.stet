@@ -18,6 +18,9 @@ pub fn Retriever.new(spot: Spot) -> Retriever { Retriever { spot } }
 
 // Pushing against a wall isn't running. If it were, a held key would juggle off the wall for ever.
 pub fn Retriever.steer(edit self, heading: Heading, park: Park) {
+  claim @heading == heading and @spot == old @spot
+  claim @is_running == any turn in -1..=1 { park.step(@spot, heading.turned(turn)) is not none }
+
   @heading = heading
   @is_running = @next_step(park) is not none
 }
@@ -32,6 +35,16 @@ pub fn Retriever.can_grab_at(self, spot: Spot) -> Bool {
 // Moves her on by one tick.
 pub fn Retriever.run(edit self, park: Park) {
   claim if park.is_open(old @spot) { park.is_open(@spot) }
+  claim @spot.squared_distance(old @spot) <= 2
+  claim if not old @is_running { self == old self }
+
+  // Where the way ahead is open, she keeps running that way at her own speed.
+  claim if old @is_running and park.step(old @spot, old @heading) is some(ahead) {
+    @is_running
+      and @heading == old @heading
+      and (@spot == old @spot or @spot == ahead)
+      and @stride.follows(old @stride, running_speed, @heading, @spot == ahead)
+  }
 
   if @is_running and @stride.advance(running_speed, @heading) { @take_step(park) }
 }
@@ -62,4 +75,22 @@ fn Retriever.next_step(self, park: Park) -> (Heading, Spot)? {
   }
 
   none
+}
+
+// A proof that one key takes her to any open spot beside her, within five ticks. Nothing calls it.
+pub fn can_take_step(start: Retriever, park: Park, heading: Heading) -> Bool {
+  claim result
+
+  ahead = park.step(start.spot, heading) else return true
+  var dog = start
+  dog.steer(heading, park)
+  for ticks in 0..5 {
+    invariant dog.spot == start.spot and dog.heading == heading and dog.is_running
+    invariant dog.stride.progress >= ticks * running_speed
+
+    dog.run(park)
+    if dog.spot == ahead { return true }
+  }
+
+  false
 }

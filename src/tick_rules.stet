@@ -7,6 +7,10 @@ spec data Field { rivals: [Rival], loose: [Loose] }
 
 spec fn Outing.field(self) -> Field { Field { rivals: @rivals, loose: @loose } }
 
+spec fn Field.has_no_ball(self) -> Bool {
+  @loose.size == 0 and every rival in @rivals { rival.ball() is none }
+}
+
 // A ball of this kind lies still at this spot, or a rival is about to drop one there.
 spec fn Field.has_stopped_ball(self, kind: Ball, spot: Spot) -> Bool {
   (any ball in @loose {
@@ -154,8 +158,7 @@ spec fn Grab.field_after(self) -> Field {
 
 // She's on the blanket, and either no ball is loose or with a rival, or it's the last whistle.
 spec fn Outing.is_time_to_let_go(self) -> Bool {
-  is_on_blanket(@retriever.spot)
-    and (@ticks_left == 0 or (@loose.size == 0 and every rival in @rivals { rival.ball() is none }))
+  is_on_blanket(@retriever.spot) and (@ticks_left == 0 or @field().has_no_ball())
 }
 
 // Since no ball is lost, those at home and in her mouth are all of them just if none is out.
