@@ -16,6 +16,7 @@ pub type App {
   pub readonly best: Score = Score {},  // The two parts may come from different outings.
   rng: random.Rng,
 }
+  claim @outing.collection.size >= 3
   // The results are only shown for an outing that has ended, and the best scores include it.
   claim if @phase == :results {
     @outing.is_over()
@@ -55,6 +56,12 @@ pub fn App.tick(edit self) {
     @phase == if @outing.is_over() { Phase.results } else { Phase.playing }
       and ((old @outing).is_over() or @outing.ticks_left == old @outing.ticks_left - 1)
   }
+
+  // A best score changes only to one that an outing has just ended with.
+  claim @best.balls_home == old @best.balls_home
+    or (@phase == :results and @best.balls_home == @outing.score().balls_home)
+  claim @best.longest_juggle == old @best.longest_juggle
+    or (@phase == :results and @best.longest_juggle == @outing.score().longest_juggle)
 
   if @phase != :playing { return }
   @outing.tick()

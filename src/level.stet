@@ -17,6 +17,9 @@ pub fn ball_count(level: Level) -> Size { level + 2 }
 pub fn seconds(level: Level) -> Size { 60 + 15 * level }
 
 pub fn setup(level: Level, edit rng: random.Rng) -> Setup {
+  // There are always more balls than her mouth holds.
+  claim result.balls.size >= 3
+
   var balls = List<(Ball, Spot)>()
   for index in 0..ball_count(level) {
     // The first three lie in her path, so that a new player's first run shows how a pop works.

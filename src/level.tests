@@ -8,9 +8,17 @@ fn outing_at(level: Level, seed: Int) -> Outing {
 }
 
 test "the levels go from three balls and one rival to eight and three" {
-  (level, balls, rivals) = each((1, 3, 1), (2, 4, 1), (3, 5, 2), (6, 8, 3))
+  (level, balls, rivals, time) = each(
+    (1, 3, 1, 75),
+    (2, 4, 1, 90),
+    (3, 5, 2, 105),
+    (4, 6, 2, 120),
+    (5, 7, 3, 135),
+    (6, 8, 3, 150),
+  )
   current = outing_at(level, 0)
-  expect current.loose.size == balls and current.rivals.size == rivals
+  expect current.loose.size == balls and current.ticks_left == time * 40
+  expect current.rivals.map(rival => rival.breed) == Breed.all[..rivals]
   expect Ball.all.all(ball => current.collection.has(ball))
 }
 

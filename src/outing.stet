@@ -69,6 +69,9 @@ pub type Outing {
 
 // Anything that would start in an obstacle starts beside it.
 pub fn Outing.new(setup: Setup) -> Outing {
+  claim result.collection.size == setup.balls.size and result.loose.size == setup.balls.size
+  claim result.rivals.size == setup.rivals.size and result.ticks_left == setup.ticks
+
   Outing {
     park: setup.park,
     collection: setup.balls.map(((ball, _)) => ball),

@@ -23,8 +23,14 @@ test "it goes for the nearest ball that has stopped" {
 }
 
 test "it doesn't dither between two balls that are equally near" {
-  (rival, balls) = after(25, [stopped(60, 25), stopped(60, 15)])
-  expect rival.ball() == :sponge and balls == [stopped(60, 15)]
+  (older, newer) = each(
+    (stopped(60, 25), stopped(60, 15)),
+    (stopped(60, 15), stopped(60, 25)),
+    (stopped(65, 20), stopped(60, 15)),
+    (stopped(60, 15), stopped(65, 20)),
+  )
+  (rival, balls) = after(25, [older, newer])
+  expect rival.ball() == :sponge and balls == [newer]
 }
 
 test "it turns when a nearer ball stops" {
