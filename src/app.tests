@@ -1,4 +1,5 @@
 import ./ball { Ball }
+import ./cards
 import ./ground { Spot }
 import ./outing { Setup }
 import ./park { Park, home }
@@ -51,6 +52,7 @@ test "it takes three balls home to pass, however many are left behind" {
   var app = App { ..App.new(1), level: 3 }
   app.bring_home(balls_home)
   expect app.best.balls_home == balls_home and app.has_passed() == (next_level == 4)
+  expect cards.verdict(app).starts_with("She needs 3") == (next_level == 3)
   app.proceed()
   expect app.level == next_level and app.outing.collection.size == next_level + 2
 }

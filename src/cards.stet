@@ -33,7 +33,7 @@ pub fn briefing(app: App) {
   )
 }
 
-fn verdict(app: App) -> Text {
+pub fn verdict(app: App) -> Text {
   if app.outing.is_every_ball_home() { return "Every ball is home. Good girl!" }
   if app.has_passed() {
     return "That'll do, though she keeps looking back for the rest."

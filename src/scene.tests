@@ -1,8 +1,9 @@
 import ./outing { Setup }
-import ./park { Obstacle, Park }
+import ./park { Obstacle, Park, Shape }
+import ./rival { Breed }
 
 fn outing_with(dog_x: ground.X, balls: [(Ball, Spot)]) -> Outing {
-  Outing.new(Setup { park: Park.new([]), start: Spot { x: dog_x, y: 18 }, balls, ticks: 99 })
+  Outing.new(Setup { park: Park.new([]), start: Spot { x: dog_x, y: 18 }, balls, ticks: 999 })
 }
 
 fn lines_of(current: Outing) -> List<Text> {
@@ -111,4 +112,66 @@ test "the dots end at the blanket, where the owner would catch the ball" {
   current.steer(:east)
   while current.mouth.held.size < 2 { current.tick() }
   expect spots_colored(current, [art.aim]).map(dot => dot.x) == [177, 180, 183]
+}
+
+test "an obstacle is on the screen exactly where she can't go" {
+  shape = each(Shape.all)
+  park = Park.new([Obstacle { shape, center: Spot { x: 60, y: each(3, 18) } }])
+  current = Outing.new(Setup { park, start: home, balls: [], ticks: 99 })
+  lawn = spots_colored(current, [art.grass[0], art.grass[1]])
+  for x in 0..100 {
+    for y in 0..height {
+      expect current.park.is_open(Spot { x, y }) == lawn.has(Spot { x, y })
+    }
+  }
+}
+
+test "each rival is drawn where it is, with the ball that it has taken" {
+  spots = [40, 80, 120].map(x => Spot { x, y: 10 })
+  var current = Outing.new(Setup {
+    park: Park.new([]),
+    start: home,
+    balls: Ball.all.map(ball => (ball, spots[Int(ball)])),
+    rivals: Breed.all.map(breed => (breed, spots[Int(breed)])),
+    ticks: 99,
+  })
+
+  current.tick()
+  at = each(0..3)
+  expect spots_colored(current, [art.coat(Breed.all[at])]).has(spots[at])
+  expect spots_colored(current, [art.symbol(Ball.all[at]).1]).keys()
+    == [Spot { x: spots[at].x - 3, y: 10 }]
+}
+
+test "her oldest ball hangs in front, whichever way she faces" {
+  (heading, oldest_x, newest_x) = each((Heading.east, 103, 102), (Heading.west, 97, 98))
+  here = Spot { x: 100, y: 18 }
+  var current = outing_with(100, [(:tennis, here), (:sponge, here)])
+  current.steer(heading)
+  while current.mouth.held.size < 2 { current.tick() }
+  expect spots_colored(current, [art.symbol(:tennis).1]).keys() == [Spot { ..here, x: oldest_x }]
+  expect spots_colored(current, [art.symbol(:sponge).1]).keys() == [Spot { ..here, x: newest_x }]
+}
+
+test "a ball has a streak behind it until it stops" {
+  here = Spot { x: 100, y: 18 }
+  var current = outing_with(100, List.filled(3, (Ball.tennis, here)))
+  current.steer(:east)
+  while current.juggle == 0 { current.tick() }
+
+  // Her aim is dotted in the same color, so she turns away.
+  current.steer(:west)
+  current.sit()
+  while current.loose[0].spot.x < 110 { current.tick() }
+  while current.loose[0].is_rolling() {
+    ball = current.loose[0].spot
+    expect marks_east_of(current, here) == [ball.x - 3, ball.x - 2]
+    current.tick()
+  }
+
+  expect marks_east_of(current, here).is_empty()
+}
+
+fn marks_east_of(current: Outing, from: Spot) -> List<Int> {
+  spots_colored(current, [art.aim]).map(spot => Int(spot.x)).filter(x => x > from.x)
 }

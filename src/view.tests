@@ -45,8 +45,8 @@ test "letters, capitals, digits and the keypad all steer her" {
   }
 }
 
-test "Space makes her sit" {
-  expect not after_pressing("d ").state.outing.retriever.is_running
+test "Space or 5 makes her sit" {
+  expect not after_pressing(each("d ", "d5")).state.outing.retriever.is_running
 }
 
 test "the scoreboard follows her first pop" {
@@ -57,6 +57,9 @@ test "the scoreboard follows her first pop" {
   game.wait(20)
   expect game.screen().contains("Mouth ✚ sponge then ◆ football")
   expect game.screen().contains("Juggle 1 (best 1)  Home 0/3  Whistle 74s")
+  game.press(" ")
+  while game.state.outing.juggle > 0 { game.wait(1) }
+  expect game.screen().contains("Juggle 0 (best 1)")
 }
 
 test "the owner whistles twice before the last time" {
@@ -94,8 +97,14 @@ test "the results show both scores, and stay up under running keys" {
   while game.state.phase == :playing { game.state.tick() }
   game.press("dq ")
   expect game.screen().contains("Longest juggle  1 ") and game.screen().contains("0 of 3")
+  expect game.screen().contains("She needs 3 home")
   game.press("\r")
   expect game.screen().contains("level 1") and not game.session.has_quit()
+
+  // In the next outing she never moves.
+  game.press("\r")
+  while game.state.phase == :playing { game.state.tick() }
+  expect game.screen().contains("Longest juggle  0         best so far 1")
 }
 
 test "a window that's too small pauses the outing" {
@@ -104,6 +113,14 @@ test "a window that's too small pauses the outing" {
   game.wait(5)
   game.session.resize((300, 90))
   expect game.screen().contains("Paused")
+}
+
+test "Esc quits from a window that's too small" {
+  var game = after_pressing("d")
+  game.session.resize((79, 24))
+  game.wait(1)
+  game.press("\x1b")
+  expect game.session.has_quit()
 }
 
 test "a whole outing can be won from the keyboard" {
@@ -118,6 +135,7 @@ test "a whole outing can be won from the keyboard" {
 
   expect was_called_home
   expect game.screen().contains("Every ball is home") and game.screen().contains("3 of 3")
+  expect game.screen().contains("Home 3/3")
   game.press("\r")
   expect game.screen().contains("level 2") and game.screen().contains("4 balls")
 }
