@@ -130,6 +130,7 @@ pub fn Outing.tick(edit self) {
   claim @score().balls_home >= (old self).score().balls_home
   claim @score().longest_juggle >= (old self).score().longest_juggle
 
+  // She and the loose balls each move on by one tick, and then comes the grab that's due.
   spec is_on = not (old self).is_over()
   spec due = (old self).next_grab()
   claim if is_on { @retriever == due.dog }

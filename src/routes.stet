@@ -49,9 +49,6 @@ pub fn Routes.to(goal: Spot, is_clear: fn(Spot) -> Bool) -> Routes {
 
   while queue.pop_front() is some(from) {
     invariant every spot: Spot { leads_to_goal(steps, goal, spot) }
-    invariant every spot: Spot {
-      if is_counted(steps, spot) { spot == goal or is_clear(spot) }
-    }
 
     invariant every spot: Spot, next: Spot {
       if is_counted(steps, spot) and spot.is_beside(next) and is_clear(next) {

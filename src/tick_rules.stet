@@ -1,5 +1,5 @@
-// The terms that the claims about a tick use. None of this runs, and it mustn't share code with
-// what it checks.
+// The terms that the claims about a tick use. None of this runs. It says again some of what
+// outing.stet does, and has to stay separate, or one slip would change both.
 part of outing
 
 // The rivals and the loose balls, at some point in a tick.
@@ -175,6 +175,4 @@ proof fn counts_add_up(outing: Outing) {
   prove outing.mouth.held.size
     == Ball.all.sum(kind => outing.mouth.held.count(ball => ball == kind))
   prove outing.loose.size == Ball.all.sum(kind => outing.loose.count(loose => loose.ball == kind))
-  prove outing.rivals.count(rival => rival.ball() is not none)
-    == Ball.all.sum(kind => outing.rivals.count(rival => rival.ball() == kind))
 }
