@@ -15,9 +15,10 @@
 
 ## Other rules
 - She grabs any ball within about three columns of her, but only while she's running. Pushing against a wall isn't running.
-- A popped ball can't be grabbed for a third of a second.
+- With several balls in reach, she takes one at a time: first the one that has been loose longest, and a rival's last.
+- A popped ball can't be grabbed for a third of a second, even if it stops sooner.
 - She sidesteps a corner without changing her aim, turns to follow a wall that she meets at a slant, and sits if she meets one head on.
-- A ball is home as soon as it touches the blanket, and stays there. An outing ends early once every ball is home.
+- A loose ball is home as soon as it touches the blanket, hem included, and stays there. An outing ends early once every ball is home.
 - Dogs don't block each other or the balls, and balls don't collide.
 - A rival measures "nearest" in a straight line, and chooses again at every moment. In a tie it takes the ball that has been loose longer.
 - A ball that hasn't been touched yet, or that a rival has dropped, counts as stopped.
