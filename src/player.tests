@@ -1,4 +1,5 @@
-// A simple player, for tests. It gets behind the last ball, and runs at it.
+// A simple player, for tests. It gets behind the last ball and runs at it, unless a good pop is
+// already at hand.
 import ./ball { Ball, Loose }
 import ./ground { Heading, Spot }
 import ./outing { Outing }
@@ -20,6 +21,7 @@ pub fn choose_heading(outing: Outing) -> Heading {
   spots = outing.balls_out().map(((_, spot)) => spot)
   target = spots.min_by(spot => spot.x) else return toward(outing, home, none)
   next_out = outing.mouth.next_out() else return toward(outing, target, none)
+  if pop_at_hand(outing.park, dog, next_out, spots) is some(heading) { return heading }
 
   aim = Heading.all
       .filter(heading => run_up(outing.park, target, heading) is not none)
@@ -30,6 +32,18 @@ pub fn choose_heading(outing: Outing) -> Heading {
   is_lined_up = dx * aim.dx + dy * aim.dy > 0 and (dx * aim.dy - dy * aim.dx).abs() <= 2
   if is_lined_up and dog.squared_distance(target) < 100 { return aim }
   toward(outing, run_up(outing.park, target, aim) else panic("it has a run-up"), target)
+}
+
+// Returns the best way to pop from where she is, if a step or two that way reaches a ball.
+fn pop_at_hand(park: Park, dog: Spot, next_out: Ball, balls: [Spot]) -> Heading? {
+  aim = try Heading.all.min_by(heading => distance_left(park, next_out, dog, heading))
+  var spot = dog
+  for _ in 0..2 {
+    spot = try park.step(spot, aim)
+    if balls.any(ball => ball.squared_distance(spot) <= 10) { return aim }
+  }
+
+  none
 }
 
 fn run_up(park: Park, target: Spot, aim: Heading) -> Spot? {
