@@ -96,6 +96,26 @@ test "a ball that's still rolling home at the last whistle doesn't count" {
   expect outing.score() == Score { longest_juggle: 1, balls_home }
 }
 
+test "a ball that rolls onto the blanket is home, even as it comes within her reach" {
+  // She waits just west of the blanket, and sets off as the football rolls onto its corner.
+  start = Spot { x: 182, y: 14 }
+  var outing = Outing.new(Setup {
+    park: Park.new([]),
+    start,
+    balls: [(:tennis, start), (:sponge, start), (:football, Spot { x: 183, y: 1 })],
+    ticks: 99,
+  })
+
+  outing.steer(:west)
+  outing.wait(2)
+  outing.sit()
+  outing.loose[0] = Loose.popped(:football, outing.loose[0].spot, :south)
+  while not is_on_blanket(outing.loose[0].after_roll(outing.park).spot) { outing.tick() }
+  outing.steer(:west)
+  outing.tick()
+  expect outing.home == [:football] and outing.mouth.held == [:tennis, :sponge]
+}
+
 // A dachshund starts on top of the football, which is ahead of her.
 fn with_thieves(count: Size) -> Outing {
   Outing.new(Setup {
