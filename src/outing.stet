@@ -149,6 +149,11 @@ pub fn Outing.tick(edit self) {
     }
   }
 
+  // Every ball that rolls onto the blanket gets home, whatever the dogs are doing.
+  claim if is_on {
+    (old @home + on_blanket((old @loose).map(ball => ball.after_roll(@park)))).is_prefix_of(@home)
+  }
+
   // A ball gets home only by touching the blanket, or by being handed over.
   claim if is_on {
     @home
