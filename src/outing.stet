@@ -130,8 +130,10 @@ pub fn Outing.tick(edit self) {
   claim @score().balls_home >= (old self).score().balls_home
   claim @score().longest_juggle >= (old self).score().longest_juggle
 
-  // She and the loose balls each move on by one tick, and then comes the grab that's due.
+  // She and the loose balls each move on by one tick, the owner takes those on the blanket, and
+  // then comes the grab that's due.
   spec is_on = not (old self).is_over()
+  spec rolled = (old self).rolled()
   spec due = (old self).next_grab()
   claim if is_on { @retriever == due.dog }
 
@@ -140,8 +142,9 @@ pub fn Outing.tick(edit self) {
     @mouth.held == if @is_time_to_let_go() { [] } else { due.mouthful() }
   }
 
-  // Once a ball's short flight is over, running over it gets her a ball, even if it has stopped.
-  claim if is_on and @retriever.is_running {
+  // Once a ball's short flight is over, running over it on the grass gets her a ball, even if it
+  // has stopped.
+  claim if is_on and @retriever.is_running and not is_on_blanket(@retriever.spot) {
     every ball in old @loose {
       if ball.flight_left <= 1 and not ball.is_rolling() and ball.spot == @retriever.spot {
         due.taken() is not none
@@ -150,21 +153,20 @@ pub fn Outing.tick(edit self) {
   }
 
   // Every ball that rolls onto the blanket gets home, whatever the dogs are doing.
-  claim if is_on {
-    (old @home + on_blanket((old @loose).map(ball => ball.after_roll(@park)))).is_prefix_of(@home)
-  }
+  claim if is_on { (old @home + on_blanket(rolled)).is_prefix_of(@home) }
 
   // A ball gets home only by touching the blanket, or by being handed over.
   claim if is_on {
     @home
       == old @home
+        + on_blanket(rolled)
         + on_blanket(due.loose_after())
         + if @is_time_to_let_go() { due.mouthful() } else { [] }
   }
 
   // Each pop adds one to the juggle, which breaks just when no ball is rolling.
   claim if is_on {
-    @juggle == due.popped().size + if rolling(due.field.loose).size > 0 { old @juggle } else { 0 }
+    @juggle == due.popped().size + if rolling(rolled).size > 0 { old @juggle } else { 0 }
   }
 
   claim @longest_juggle == max(old @longest_juggle, @juggle)
@@ -176,9 +178,10 @@ pub fn Outing.tick(edit self) {
   @ticks_left -= 1
   @retriever.run(@park)
   @roll_balls()
+  @gather_on_blanket()
   prove identical(@grab_now(), due)
   @grab_ball_in_reach()
-  @gather_on_blanket()
+  @gather_on_blanket()  // She may have popped one onto it.
   prove identical(@field(), due.field_after())
   @move_rivals()
   proof counts_add_up(self)

@@ -78,7 +78,11 @@ spec fn Field.is_partway(self, before: Field, carriers: Int, others: Int) -> Boo
     }
 }
 
-// The point in a tick when she and the balls have moved, and she's about to grab.
+// The loose balls, one tick later.
+spec fn Outing.rolled(self) -> [Loose] { @loose.map(ball => ball.after_roll(@park)) }
+
+// The point in a tick when she and the balls have moved, the owner has taken those that reached the
+// blanket, and she's about to grab.
 spec data Grab { dog: Retriever, held: [Ball], field: Field }
 
 spec fn Outing.grab_now(self) -> Grab {
@@ -89,7 +93,7 @@ spec fn Outing.next_grab(self) -> Grab {
   Grab {
     dog: @retriever.after_run(@park),
     held: @mouth.held,
-    field: Field { rivals: @rivals, loose: @loose.map(ball => ball.after_roll(@park)) },
+    field: Field { rivals: @rivals, loose: off_blanket(@rolled()) },
   }
 }
 
