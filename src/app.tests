@@ -62,3 +62,13 @@ test "the two best scores may come from different outings" {
   app.bring_home(4)
   expect app.best == Score { longest_juggle: 9, balls_home: 4 }
 }
+
+test "a seed gives the same second park, whether or not she passes the first level" {
+  var passed = App.new(7), failed = App.new(7)
+  passed.bring_home(3)
+  failed.bring_home(0)
+  passed.proceed()
+  failed.proceed()
+  expect passed.level == 2 and failed.level == 1
+  expect passed.outing.park.obstacles == failed.outing.park.obstacles
+}
