@@ -72,3 +72,17 @@ test "a seed gives the same second park, whether or not she passes the first lev
   expect passed.level == 2 and failed.level == 1
   expect passed.outing.park.obstacles == failed.outing.park.obstacles
 }
+
+test "a seed gives the same parks in the same order, however the outings go" (
+  seed: u64,
+  outcomes: [(Bool, Bool); 7],
+) {
+  var one = App.new(seed), other = App.new(seed)
+  for (one_passes, other_passes) in outcomes {
+    one.bring_home(if one_passes { 3 } else { 0 })
+    other.bring_home(if other_passes { 3 } else { 0 })
+    one.proceed()
+    other.proceed()
+    expect one.outing.park.obstacles == other.outing.park.obstacles
+  }
+}
