@@ -20,10 +20,15 @@ pub fn setup(level: Level, edit rng: random.Rng) -> Setup {
   // There are always more balls than her mouth holds.
   claim result.balls.size >= 3
 
+  // Every level draws the same from `rng`, so that a seed's parks don't depend on how she does.
+  park = Park.random(edit rng)
+  seed = rng.next()
+  var scatter = random.stream(seed, 1)
+
   var balls = List<(Ball, Spot)>()
   for index in 0..ball_count(level) {
     // The first three lie in her path, so that a new player's first run shows how a pop works.
-    y = if index < 3 { start.y } else { rng.between(6, height - 7) }
+    y = if index < 3 { start.y } else { scatter.between(6, height - 7) }
     balls.push((Ball.all[index % Ball.all.size], Spot { x: 14 + 6 * index, y }))
   }
 
@@ -33,6 +38,5 @@ pub fn setup(level: Level, edit rng: random.Rng) -> Setup {
     rivals.push((Breed.all[index], Spot { x: 70 + 40 * index, y }))
   }
 
-  park = Park.random(edit rng)
-  Setup { park, start, balls, rivals, ticks: seconds(level) * ticks_per_second, seed: rng.next() }
+  Setup { park, start, balls, rivals, ticks: seconds(level) * ticks_per_second, seed }
 }
