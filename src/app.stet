@@ -27,6 +27,15 @@ pub type App {
   claim every method {
     @best.balls_home >= old @best.balls_home and @best.longest_juggle >= old @best.longest_juggle
   }
+  // A best score changes only to one that an outing has just ended with.
+  claim every method {
+    @best.balls_home == old @best.balls_home
+      or (@phase == :results and @best.balls_home == @outing.score().balls_home)
+  }
+  claim every method {
+    @best.longest_juggle == old @best.longest_juggle
+      or (@phase == :results and @best.longest_juggle == @outing.score().longest_juggle)
+  }
   // She goes up one level for bringing three or more balls home, and the level never changes
   // otherwise.
   claim every method {
@@ -39,14 +48,33 @@ pub type App {
   }
 
 pub fn App.new(seed: u64) -> App {
+  claim result.phase == :briefing and result.level == 1
+  claim result.best == Score {} and result.outing.score() == Score {}
+
   var rng = random.new(seed)
   first = Outing.new(level.setup(1, edit rng))
   App { outing: first, rng }
 }
 
-pub fn App.steer(edit self, heading: Heading) { @outing.steer(heading) }
+// Nothing has changed but the retriever, who is still on the same spot.
+spec fn App.has_only_turned_her(self, before: App) -> Bool {
+  identical(self, App { ..before, outing: @outing }) and @outing.has_only_turned_her(before.outing)
+}
 
-pub fn App.sit(edit self) { @outing.sit() }
+pub fn App.steer(edit self, heading: Heading) {
+  claim @has_only_turned_her(old self) and @outing.retriever.heading == heading
+  claim if @outing.park.step(@outing.retriever.spot, heading) is not none {
+    @outing.retriever.is_running
+  }
+
+  @outing.steer(heading)
+}
+
+pub fn App.sit(edit self) {
+  claim @has_only_turned_her(old self) and not @outing.retriever.is_running
+
+  @outing.sit()
+}
 
 pub fn App.tick(edit self) {
   // Nothing moves while a card is up, and otherwise the clock runs until the results are shown.
@@ -56,12 +84,6 @@ pub fn App.tick(edit self) {
     @phase == if @outing.is_over() { Phase.results } else { Phase.playing }
       and ((old @outing).is_over() or @outing.ticks_left == old @outing.ticks_left - 1)
   }
-
-  // A best score changes only to one that an outing has just ended with.
-  claim @best.balls_home == old @best.balls_home
-    or (@phase == :results and @best.balls_home == @outing.score().balls_home)
-  claim @best.longest_juggle == old @best.longest_juggle
-    or (@phase == :results and @best.longest_juggle == @outing.score().longest_juggle)
 
   if @phase != :playing { return }
   @outing.tick()
@@ -76,6 +98,9 @@ pub fn App.tick(edit self) {
 }
 
 pub fn App.pause(edit self) {
+  claim identical(self, App { ..old self, phase: @phase })
+  claim @phase == if old @phase == :playing { Phase.paused } else { old @phase }
+
   if @phase == :playing { @phase = :paused }
 }
 

@@ -84,17 +84,21 @@ pub fn Outing.new(setup: Setup) -> Outing {
   }
 }
 
+// Nothing has changed but the retriever, who is still on the same spot.
+pub spec fn Outing.has_only_turned_her(self, before: Outing) -> Bool {
+  identical(self, Outing { ..before, retriever: @retriever })
+    and @retriever.spot == before.retriever.spot
+}
+
 pub fn Outing.steer(edit self, heading: Heading) {
-  claim identical(self, Outing { ..old self, retriever: @retriever })
-  claim @retriever.heading == heading and @retriever.spot == old @retriever.spot
+  claim @has_only_turned_her(old self) and @retriever.heading == heading
   claim if @park.step(@retriever.spot, heading) is not none { @retriever.is_running }
 
   @retriever.steer(heading, @park)
 }
 
 pub fn Outing.sit(edit self) {
-  claim identical(self, Outing { ..old self, retriever: @retriever })
-  claim not @retriever.is_running and @retriever.spot == old @retriever.spot
+  claim @has_only_turned_her(old self) and not @retriever.is_running
 
   @retriever.sit()
 }
