@@ -72,6 +72,12 @@ pub fn Outing.new(setup: Setup) -> Outing {
   claim result.collection.size == setup.balls.size and result.loose.size == setup.balls.size
   claim result.rivals.size == setup.rivals.size and result.ticks_left == setup.ticks
 
+  // She and the balls start just where they're put, if that's open ground.
+  claim if setup.park.is_open(setup.start) { result.retriever.spot == setup.start }
+  claim every at, placed in setup.balls {
+    if setup.park.is_open(placed.1) { result.loose[at] == Loose.lying(placed.0, placed.1) }
+  }
+
   Outing {
     park: setup.park,
     collection: setup.balls.map(((ball, _)) => ball),

@@ -110,6 +110,7 @@ pub fn Park.routes_to(self, goal: Spot) -> Routes {
 // Returns the open spot that's closest to this one.
 pub fn Park.open_spot_near(self, wanted: Spot) -> Spot {
   claim @is_open(result)
+  claim if @is_open(wanted) { result == wanted }
 
   if @is_open(wanted) { return wanted }
   var best = home
