@@ -53,3 +53,27 @@ test "it never drops a ball on the blanket" {
   var rng = random.new(each(0..5))
   expect not park.is_on_blanket(rival.hiding_place(Park.new([]), edit rng))
 }
+
+// This is an open question in NOTES.md.
+test "it turns to and fro while the way to each of two balls leads nearer to the other" {
+  lawn = Park.new([
+    Obstacle { shape: :fountain, center: Spot { x: 117, y: 5 } },
+    Obstacle { shape: :tree, center: Spot { x: 129, y: 6 } },
+  ])
+  var rival = Rival.new(:terrier, Spot { x: 124, y: 5 }), rng = random.new(1), trodden = Set<Spot>()
+  var balls: List<Loose> = [stopped(135, 5), stopped(114, 0)]
+  for _ in 0..400 {
+    rival.act(lawn, edit balls, edit rng)
+    trodden.add(rival.spot)
+  }
+
+  expect trodden.size == 2 and balls.size == 2
+
+  // It gets either ball once the other has gone.
+  _ = balls.remove(each(0, 1))
+  for _ in 0..400 {
+    if rival.ball() is none { rival.act(lawn, edit balls, edit rng) }
+  }
+
+  expect rival.ball() == :sponge
+}
