@@ -90,3 +90,9 @@ fn expect_rules(before: Outing, after: Outing) {
     expect stopped.all(spot => from.squared_distance(spot) >= from.squared_distance(target))
   }
 }
+
+test "she starts at the west end, even with a seed whose obstacles would form a wall" {
+  current = outing_at(1, each(3010039613950, 6011269701865, 5015841152440))
+  expect current.retriever.spot == Spot { x: 4, y: 18 }
+  expect current.loose.map(loose => loose.spot.x) == [14, 20, 26]
+}
