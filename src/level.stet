@@ -20,6 +20,9 @@ pub fn setup(level: Level, edit rng: random.Rng) -> Setup {
   // There are always more balls than her mouth holds.
   claim result.balls.size >= 3
 
+  // She starts at the west end, and can walk home from there.
+  claim result.start.x < 10 and result.park.is_open(result.start)
+
   // Every level draws the same from `rng`, so that a seed's parks don't depend on how she does.
   park = Park.random(edit rng)
   seed = rng.next()
