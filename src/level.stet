@@ -4,13 +4,11 @@ import ./ball { Ball }
 import ./ground { Spot, height }
 import ./outing { Setup }
 import ./pace { ticks_per_second }
-import ./park { Park, home }
+import ./park { Park, gate }
 import ./rival { Breed }
 
 pub const hardest = 6
 pub type Level = Int where 1 <= it <= hardest
-
-const start = Spot { x: 4, y: home.y }
 
 pub fn ball_count(level: Level) -> Size { level + 2 }
 
@@ -31,7 +29,7 @@ pub fn setup(level: Level, edit rng: random.Rng) -> Setup {
   var balls = List<(Ball, Spot)>()
   for index in 0..ball_count(level) {
     // The first three lie in her path, so that a new player's first run shows how a pop works.
-    y = if index < 3 { start.y } else { scatter.between(6, height - 7) }
+    y = if index < 3 { gate.y } else { scatter.between(6, height - 7) }
     balls.push((Ball.all[index % Ball.all.size], Spot { x: 14 + 6 * index, y }))
   }
 
@@ -41,5 +39,5 @@ pub fn setup(level: Level, edit rng: random.Rng) -> Setup {
     rivals.push((Breed.all[index], Spot { x: 70 + 40 * index, y }))
   }
 
-  Setup { park, start, balls, rivals, ticks: seconds(level) * ticks_per_second, seed }
+  Setup { park, start: gate, balls, rivals, ticks: seconds(level) * ticks_per_second, seed }
 }

@@ -8,6 +8,9 @@ pub const home = Spot { x: 191, y: 18 }
 pub const blanket_half_width = 8
 pub const blanket_half_height = 7
 
+// Where she comes into the park.
+pub const gate = Spot { x: 4, y: home.y }
+
 // Each strip of the park between these gets one obstacle, which leaves both ends clear.
 const first_obstacle_x = 52
 const last_obstacle_x = 168
@@ -66,6 +69,16 @@ pub fn Park.new(take obstacles: List<Obstacle>) -> Park {
 }
 
 pub fn Park.random(edit rng: random.Rng) -> Park {
+  claim result.is_open(gate)
+
+  // Obstacles may touch, and very rarely they reach from fence to fence.
+  loop {
+    park = Park.new(random_obstacles(edit rng))
+    if park.is_open(gate) { return park }
+  }
+}
+
+fn random_obstacles(edit rng: random.Rng) -> List<Obstacle> {
   var obstacles: List<Obstacle> = [centerpiece]
   for x in first_obstacle_x..last_obstacle_x by strip_width {
     if x == centerpiece.center.x { continue }
@@ -73,7 +86,7 @@ pub fn Park.random(edit rng: random.Rng) -> Park {
     obstacles.push(Obstacle { shape: Shape.all[rng.below(Shape.all.size)], center })
   }
 
-  Park.new(obstacles)
+  obstacles
 }
 
 // Open ground is what can be walked to from home. A pocket that obstacles seal off isn't open.
