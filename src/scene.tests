@@ -175,3 +175,18 @@ test "a ball has a streak behind it until it stops" {
 fn marks_east_of(current: Outing, from: Spot) -> List<Int> {
   spots_colored(current, [art.aim]).map(spot => Int(spot.x)).filter(x => x > from.x)
 }
+
+test "she's on the screen wherever she is, in a window of any width" (
+  start: Spot,
+  heading: Heading,
+  extra: u8,
+) {
+  balls = Ball.all.map(ball => (ball, start))
+  var current = Outing.new(Setup { park: Park.new([]), start, balls, ticks: 99 })
+  current.steer(heading)
+  for _ in 0..3 { current.tick() }
+
+  var frame = Frame.new((min(80 + Int(extra), columns), rows))
+  draw(edit frame, current)
+  expect frame.runs().any(runs => runs.any(run => run.style.color == art.gold))
+}

@@ -139,3 +139,15 @@ test "a whole outing can be won from the keyboard" {
   game.press("\r")
   expect game.screen().contains("level 2") and game.screen().contains("4 balls")
 }
+
+test "any keys, in any window, leave the game showing or asking for room" (
+  steps: [(u8, u8, u8); 6],
+) {
+  var game = new_game()
+  for (key, columns, rows) in steps {
+    game.session.resize((columns, rows / 2))
+    game.press("\r" + ["w", "e", "d", "c", "s", "z", "a", "q", " "][key % 9])
+    game.wait(2)
+    expect game.screen().contains("Whistle") == (columns >= 80 and rows / 2 >= 24)
+  }
+}
