@@ -1,9 +1,11 @@
 # Notes
 
 ## Open questions
+- **Is the "nearest" ball the nearest in a straight line, or on foot?** Here it's a straight line, at every moment. So if the way round an obstacle to each of two balls leads nearer to the other, a rival turns to and fro on the spot until the balls change. Most parks have such a place, but both balls have to stop just so, and src/rival.tests has an example. Measuring on foot would end that, though a rival would then pass up a ball that looks nearer. So would having it stick to its first choice, though that ball might not stay the nearest.
 - **May she carry the balls home two at a time?** The spec says that she "refuses to leave any ball behind", and ferrying would make juggling pointless. So she keeps her mouthful while any other ball is out, and the others have to be popped onto the owner's blanket. If she is on the blanket at the last whistle, her mouthful counts too.
 - **What breaks a juggle?** The spec doesn't say. Here each pop adds one, and the juggle breaks when no ball is rolling.
 - **What does a rival do with a ball?** The spec only says that it chases one. Here it carries the ball a little way from home, drops it and rests.
+- **Should quitting be harder to do by accident?** The spec doesn't say. Here Esc pauses, and quits from any card. So an Esc that's held, or that comes just after the last whistle, loses her level and the best scores. A separate key for quitting would prevent that.
 
 ## Rules that always hold
 1. Her mouth never holds more than two balls.
@@ -17,10 +19,10 @@
 - She grabs any ball within about three columns of her, but only while she's running. Pushing against a wall isn't running.
 - With several balls in reach, she takes one at a time: first the one that has been loose longest, and a rival's last.
 - A popped ball can't be grabbed for a third of a second, even if it stops sooner.
-- She sidesteps a corner without changing her aim, turns to follow a wall that she meets at a slant, and sits if she meets one head on.
+- On a straight run she sidesteps a corner without changing her aim. On a diagonal one she turns to follow whatever she meets, even a corner. She sits if she meets a wall head on.
 - A loose ball is home as soon as it touches the blanket, hem included, and stays there. An outing ends early once every ball is home.
 - Dogs don't block each other or the balls, and balls don't collide.
-- A rival measures "nearest" in a straight line, and chooses again at every moment. In a tie it takes the ball that has been loose longer.
+- Of two balls that are equally near, a rival takes the one that has been loose longer.
 - A ball that hasn't been touched yet, or that a rival has dropped, counts as stopped.
 - Snatching a ball from a rival is a grab like any other, and the rival then rests.
 - The owner gives warning whistles with 20 and 10 seconds left.
