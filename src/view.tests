@@ -90,6 +90,30 @@ test "Esc pauses, and then Enter carries on or Esc quits" {
   expect game.session.has_quit()
 }
 
+test "a held Esc only pauses, and Enter carries on with the same outing" {
+  var game = after_pressing("d")
+  game.wait(20)
+  before = copy game.state.outing
+  for _ in 0..10 {
+    game.press("\x1b")
+    game.wait(1)
+  }
+
+  expect not game.session.has_quit() and game.screen().contains("Paused")
+  game.press("\r")
+  expect game.state.phase == :playing and game.state.outing.ticks_left == before.ticks_left
+  expect game.state.outing.retriever == before.retriever and game.state.outing.loose == before.loose
+  game.wait(5)
+  expect game.state.outing.ticks_left == before.ticks_left - 5
+}
+
+test "an Esc just after the last whistle leaves the results up" {
+  var game = after_pressing(" ")
+  while game.state.phase == :playing { game.state.tick() }
+  game.press("\x1b")
+  expect not game.session.has_quit() and game.screen().contains("Home time")
+}
+
 test "the results show both scores, and stay up under running keys" {
   var game = after_pressing("d")
   game.wait(65)
