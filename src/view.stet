@@ -29,6 +29,11 @@ table heading_for(key: Key) -> Heading? {
 
 // This runs again after every key or timer, so it changes the state only inside a handler.
 pub fn show(edit app: App) {
+  // Nothing is saved, so no key but L may end the game. Ctrl-C never reaches the view.
+  claim before ui.quit() {
+    last ui.is_pressed(key, _, _) returned true and key is :char('l') | :char('L')
+  }
+
   ui.with_size((columns, rows) => {
     if columns < min_columns or rows < min_rows { return ask_for_room(edit app) }
 

@@ -1,4 +1,5 @@
 // A Session runs the view with no terminal.
+import ./app { Phase }
 import ./player
 
 type Game { state: App, session: ui.Session }
@@ -145,6 +146,51 @@ test "Esc quits from a window that's too small" {
   game.wait(1)
   game.press("\x1b")
   expect game.session.has_quit()
+}
+
+// Returns a game with this on the screen.
+fn showing(phase: Phase, has_room: Bool) -> Game {
+  var game = new_game()
+  if phase != :briefing { game.press("\ra") }
+  if phase == :paused { game.state.pause() }
+  while phase == :results and game.state.phase == :playing { game.state.tick() }
+  if not has_room { game.session.resize((70, 20)) }
+  game.wait(1)
+  game
+}
+
+test "of all the keys, only L quits, and only from a card or the notice" {
+  (phase, has_room) = (each(Phase.all), each(true, false))
+  start = showing(phase, has_room).state
+  keys: List<Key> = [:escape, :enter, :tab, :backspace, :insert, :delete, :function(1)]
+    + [:up, :down, :left, :right, :home, :end, :page_up, :page_down]
+    + List.filled_by(95, at => Key.char(Char(u8(32 + at))))
+  for key in keys {
+    var game = Game {
+      state: start,
+      session: ui.Session.new(if has_room { (80, 24) } else { (70, 20) }),
+    }
+
+    for _ in 0..3 { game.session.send_event(:key(key, :plain)) }
+    game.wait(1)
+    expect game.session.has_quit()
+      == (key is :char('l') | :char('L') and (phase != :playing or not has_room))
+  }
+}
+
+test "Esc pauses a game that's being played, and does nothing else anywhere" {
+  var game = showing(each(Phase.all), has_room: each(true, false))
+  if game.state.phase == :playing {
+    game.press("\x1b")
+    expect game.state.phase == :paused
+  }
+
+  (phase, screen) = (game.state.phase, game.screen())
+  for presses in 1..=5 {
+    game.press("\x1b".repeat(presses))
+    game.wait(1)
+    expect not game.session.has_quit() and game.state.phase == phase and game.screen() == screen
+  }
 }
 
 test "a whole outing can be won from the keyboard" {
