@@ -5,7 +5,6 @@
 - **May she carry the balls home two at a time?** The spec says that she "refuses to leave any ball behind", and ferrying would make juggling pointless. So she keeps her mouthful while any other ball is out, and the others have to be popped onto the owner's blanket. If she is on the blanket at the last whistle, her mouthful counts too.
 - **What breaks a juggle?** The spec doesn't say. Here each pop adds one, and the juggle breaks when no ball is rolling.
 - **What does a rival do with a ball?** The spec only says that it chases one. Here it carries the ball a little way from home, drops it and rests.
-- **Should quitting be harder to do by accident?** The spec doesn't say. Here Esc pauses, and quits from any card. So an Esc that's held, or that comes just after the last whistle, loses her level and the best scores. A separate key for quitting would prevent that.
 
 ## Rules that always hold
 1. Her mouth never holds more than two balls.
@@ -14,8 +13,10 @@
 4. No ball ever ends up somewhere she can't reach.
 5. No ball vanishes, and none appears from nowhere.
 6. The score never goes down during an outing, and nothing counts after the last whistle.
+7. However often Esc is pressed, and whenever, the game doesn't quit.
 
 ## Other rules
+- Esc does nothing on a card, or on the notice that the window is too small. Each of those names L as the way to quit. L may be small or capital, exits with status 0, and does nothing while she's playing.
 - She grabs any ball within about three columns of her, but only while she's running. Pushing against a wall isn't running.
 - With several balls in reach, she takes one at a time: first the one that has been loose longest, and a rival's last.
 - A popped ball can't be grabbed for a third of a second, even if it stops sooner.

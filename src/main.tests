@@ -13,14 +13,32 @@ with Env = FakeEnv.new(),
   Stdout, Console = FakeStdout.new(),
   Terminal = FakeTerminal.new()
 
-test "a second Esc quits, and the terminal is put back" {
-  // If the Esc were lost, the program would rightly keep running.
+test "L quits a paused game, and the terminal is put back" {
+  // If the L were lost, the program would rightly keep running.
   run_as_written()
   Stdin.after(1s, "\rd")
   Stdin.after(4s, "\x1b")
-  Stdin.after(5s, "\x1b")
+  Stdin.after(5s, "l")
   expect main() == 0 and Terminal.mode is :normal
   expect Stdout.out.contains("Juggle 1")
+}
+
+test "the results outlast an Esc, and L then quits" {
+  run_as_written()
+  start = Clock.monotonic()
+  Stdin.after(1s, "\r")
+  Stdin.after(77s, "\x1b")
+  Stdin.after(80s, "l")
+  expect main() == 0 and Terminal.mode is :normal
+  expect Clock.monotonic() - start >= 80s and Stdout.out.contains("Home time")
+}
+
+test "Ctrl-C works at any time, however many Escs came first" {
+  run_as_written()
+  Terminal.columns = each(80, 70)
+  Stdin.after(1s, each("", "\rd") + "\x1b".repeat(each(0, 1, 2, 10)))
+  Stdin.after(2s, "\x03")
+  expect main() == 130
 }
 
 test "Ctrl-C isn't a success" {

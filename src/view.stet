@@ -49,19 +49,25 @@ pub fn show(edit app: App) {
 
 fn ask_for_room(edit app: App) {
   ui.text(
-    "The park needs {min_columns} columns and {min_rows} rows. Enlarge the window, or press Esc to quit."
+    "The park needs {min_columns} columns and {min_rows} rows. Enlarge the window, or press L to quit."
   )
   if app.phase == :playing and ui.after("pause", 0s) { app.pause() }
-  if ui.is_pressed(:escape) { ui.quit() }
+  offer_to_leave()
+}
+
+fn offer_to_leave() {
+  if ui.is_pressed(:char('L')) or ui.is_pressed(:char('l')) { ui.quit() }
 }
 
 // No key that's used for running closes a card, since one may be held as the whistle blows.
 fn card(edit app: App, title: Str, action: Str, contents: fn(App)) {
   ui.dialog(app.phase.name, title, width: :fixed(66), gap: 1, () => {
     contents(app)
-    if ui.is_pressed(:enter, help: action) { app.proceed() }
-    if ui.is_pressed(:escape, help: "quit") { ui.quit() }
-    ui.key_help()
+    if ui.is_pressed(:enter) { app.proceed() }
+    offer_to_leave()
+
+    // `ui.key_help` would show a small l, which looks like a 1.
+    ui.label("Enter {action}   L quit", Style { dim: true })
   })
 }
 

@@ -79,7 +79,7 @@ test "the clock doesn't start until the briefing is closed" {
   expect game.state.outing.ticks_left == 75 * 40
 }
 
-test "Esc pauses, and then Enter carries on or Esc quits" {
+test "Esc pauses, and then Enter carries on or L quits" {
   var game = after_pressing("d\x1b")
   game.wait(5)
   expect game.screen().contains("Paused") and not game.session.has_quit()
@@ -87,7 +87,7 @@ test "Esc pauses, and then Enter carries on or Esc quits" {
   game.wait(5)
   expect game.state.outing.ticks_left == 75 * 40 - 5
   game.press("\x1b")
-  game.press("\x1b")
+  game.press("l")
   expect game.session.has_quit()
 }
 
@@ -140,11 +140,16 @@ test "a window that's too small pauses the outing" {
   expect game.screen().contains("Paused")
 }
 
-test "Esc quits from a window that's too small" {
-  var game = after_pressing("d")
-  game.session.resize((79, 24))
+test "L does nothing while she plays, and quits from a window that's too small" {
+  var game = after_pressing("dl")
+  game.wait(10)
+  dog = game.state.outing.retriever
+  expect not game.session.has_quit() and dog.is_running and dog.spot.x == 7 and dog.heading == :east
+  game.session.resize(each((70, 20), (79, 24)))
   game.wait(1)
   game.press("\x1b")
+  expect not game.session.has_quit() and game.screen().contains("The park needs 80 columns")
+  game.press("L")
   expect game.session.has_quit()
 }
 
@@ -157,6 +162,13 @@ fn showing(phase: Phase, has_room: Bool) -> Game {
   if not has_room { game.session.resize((70, 20)) }
   game.wait(1)
   game
+}
+
+test "every card and the notice name L as the way to quit" {
+  phase = each(Phase.briefing, Phase.paused, Phase.results)
+  var roomy = showing(phase, has_room: true), cramped = showing(phase, has_room: false)
+  expect roomy.screen().contains("L quit") and roomy.screen().count("quit") == 1
+  expect cramped.screen().words().list().join(" ").ends_with("or press L to quit.")
 }
 
 test "of all the keys, only L quits, and only from a card or the notice" {

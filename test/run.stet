@@ -33,7 +33,7 @@ fn main() {
   wait_for(terminal, edit screen, "(best 1)")
   terminal.add("\x1b".bytes)
   wait_for(terminal, edit screen, "Paused")
-  terminal.add("\x1b".bytes)
+  terminal.add("l".bytes)
 
   // Read to the end, since it can't end while the terminal's buffer is full.
   while tasks.limit_waits(10s, () => terminal.next()) is not none {}
