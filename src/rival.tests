@@ -54,26 +54,27 @@ test "it never drops a ball on the blanket" {
   expect not park.is_on_blanket(rival.hiding_place(Park.new([]), edit rng))
 }
 
-// This is an open question in NOTES.md.
-test "it turns to and fro while the way to each of two balls leads nearer to the other" {
+// Returns where a terrier picks up its first ball, if it does so in time.
+fn fetches(lawn: Park, from: Spot, take balls: List<Loose>, seconds: Int = 3) -> Spot? {
+  var rival = Rival.new(:terrier, from), rng = random.new(1)
+  for _ in 0..seconds * ticks_per_second {
+    rival.act(lawn, edit balls, edit rng)
+    if rival.ball() is not none { return rival.spot }
+  }
+
+  none
+}
+
+test "it isn't torn when the way to each of two balls leads nearer to the other" {
   lawn = Park.new([
     Obstacle { shape: :fountain, center: Spot { x: 117, y: 5 } },
     Obstacle { shape: :tree, center: Spot { x: 129, y: 6 } },
   ])
-  var rival = Rival.new(:terrier, Spot { x: 124, y: 5 }), rng = random.new(1), trodden = Set<Spot>()
-  var balls: List<Loose> = [stopped(135, 5), stopped(114, 0)]
-  for _ in 0..400 {
-    rival.act(lawn, edit balls, edit rng)
-    trodden.add(rival.spot)
-  }
-
-  expect trodden.size == 2 and balls.size == 2
+  (from, near, far) = (Spot { x: 124, y: 5 }, stopped(135, 5), stopped(114, 0))
+  expect fetches(lawn, from, [near, far]) == near.spot
+  expect fetches(lawn, from, [far, near]) == near.spot
 
   // It gets either ball once the other has gone.
-  _ = balls.remove(each(0, 1))
-  for _ in 0..400 {
-    if rival.ball() is none { rival.act(lawn, edit balls, edit rng) }
-  }
-
-  expect rival.ball() == :sponge
+  alone = each(near, far)
+  expect fetches(lawn, from, [alone], seconds: 10) == alone.spot
 }
