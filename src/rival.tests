@@ -1,4 +1,4 @@
-import ./park { Obstacle }
+import ./park { Obstacle, Shape }
 
 const start = Spot { x: 60, y: 20 }
 
@@ -77,4 +77,81 @@ test "it isn't torn when the way to each of two balls leads nearer to the other"
   // It gets either ball once the other has gone.
   alone = each(near, far)
   expect fetches(lawn, from, [alone], seconds: 10) == alone.spot
+}
+
+// A slow, plain measure, in tenths of a step: it sweeps the park until no walk gets shorter.
+fn walks_to(lawn: Park, goal: Spot) -> Map<Spot, Int> {
+  var walks = Map.of_pairs([(goal, 0)]), is_settled = false
+  while not is_settled {
+    is_settled = true
+    var at = 0
+    var spots = walks.keys()
+    while at < spots.size {
+      spot = spots[at]
+      at += 1
+      for dx in -1..=1 {
+        for dy in -1..=1 {
+          next = Spot {
+            x: ground.X.of(spot.x + dx) else continue,
+            y: ground.Y.of(spot.y + dy) else continue,
+          }
+
+          if not lawn.is_open(next) { continue }
+          walk = walks[spot] + if dx != 0 and dy != 0 { 14 } else { 10 }
+          if not walks.has(next) { spots.push(next) } else if walks[next] <= walk { continue }
+          walks[next] = walk
+          is_settled = false
+        }
+      }
+    }
+  }
+
+  walks
+}
+
+// Everything is crowded into one corner, so that the obstacles get in the way.
+fn in_corner(edit rng: random.Rng) -> Spot { Spot { x: rng.below(36), y: rng.below(24) } }
+
+test "it takes a shortest walk to the ball that's nearest on foot, and gets it" {
+  var rng = random.new(each(0..150))
+  lawn = Park.new(List.filled_by(6, _ => Obstacle {
+    shape: Shape.all[rng.below(4)],
+    center: in_corner(edit rng),
+  }))
+
+  var rival = Rival.new(Breed.all[rng.below(3)], lawn.open_spot_near(in_corner(edit rng)))
+  var balls =
+    List.filled_by(3, at => Loose.lying(Ball.all[at], lawn.open_spot_near(in_corner(edit rng))))
+  walks = walks_to(lawn, rival.spot)
+  nearest = copy (balls.min_by(ball => walks[ball.spot]) else panic("there are balls"))
+
+  // A ball that's still rolling makes no difference.
+  balls.insert(0, Loose.popped(:tennis, rival.spot, :east))
+  var walked = 0
+  for _ in 0..2 * walks[nearest.spot] {
+    if rival.spot == nearest.spot { break }
+    before = rival.spot
+    rival.act(lawn, edit balls, edit rng)
+    expect rival.activity == :chasing(nearest.spot) and lawn.is_open(rival.spot)
+    walked += [0, 10, 14][before.squared_distance(rival.spot)]
+  }
+
+  rival.act(lawn, edit balls, edit rng)
+  expect rival.ball() == nearest.ball and walked == walks[nearest.spot]
+}
+
+test "it passes up a ball behind a hedge for one that's a shorter walk" {
+  lawn = Park.new([Obstacle { shape: :hedge, center: Spot { x: 100, y: 18 } }])
+  expect fetches(lawn, Spot { x: 97, y: 18 }, [stopped(103, 18), stopped(87, 18)])
+    == Spot { x: 87, y: 18 }
+}
+
+test "ten diagonal steps are a shorter walk than seventeen straight ones" {
+  expect fetches(Park.new([]), Spot { x: 100, y: 18 }, [stopped(83, 18), stopped(110, 28)])
+    == Spot { x: 110, y: 28 }
+}
+
+test "five diagonal steps tie with seven straight ones, so it takes the ball that was loose first" {
+  (older, newer) = each((stopped(105, 23), stopped(93, 18)), (stopped(93, 18), stopped(105, 23)))
+  expect fetches(Park.new([]), Spot { x: 100, y: 18 }, [older, newer]) == older.spot
 }
