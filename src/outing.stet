@@ -182,7 +182,7 @@ pub fn Outing.tick(edit self) {
   claim @longest_juggle == max(old @longest_juggle, @juggle)
 
   // Every rival has one turn, and the loose balls are those that the grab and the rivals left.
-  claim if is_on { @field().has_moved_rivals(due.field_after()) }
+  claim if is_on { @field().has_moved_rivals(due.field_after(), @park) }
 
   if @is_over() { return }
   @ticks_left -= 1
@@ -210,18 +210,18 @@ fn Outing.roll_balls(edit self) {
 
 // Those with a ball go first, so that the others see any that they drop before choosing one.
 fn Outing.move_rivals(edit self) {
-  claim @field().has_moved_rivals((old self).field())
+  claim @field().has_moved_rivals((old self).field(), @park)
 
   spec before = @field()
   had_ball = @rivals.map(rival => rival.ball() is not none)
   for at in 0..@rivals.size {
-    invariant @field().is_partway(before, carriers: at, others: 0)
+    invariant @field().is_partway(before, @park, carriers: at, others: 0)
 
     if had_ball[at] { @rivals[at].act(@park, edit @loose, edit @rng) }
   }
 
   for at in 0..@rivals.size {
-    invariant @field().is_partway(before, carriers: @rivals.size, others: at)
+    invariant @field().is_partway(before, @park, carriers: @rivals.size, others: at)
 
     if not had_ball[at] { @rivals[at].act(@park, edit @loose, edit @rng) }
   }

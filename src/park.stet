@@ -1,4 +1,6 @@
 // The park: its obstacles, the owner's blanket, and the ground that dogs and balls can be on.
+part on_foot
+
 import random
 import ./ground { Heading, Spot, height }
 import ./routes { Routes }

@@ -3,7 +3,7 @@ import random
 import ./ball { Ball, Loose, rolling }
 import ./ground { Heading, Spot }
 import ./pace { Speed, Stride, ticks_per_second }
-import ./park { Park, home }
+import ./park { Park, home, step_length }
 import ./routes { Routes }
 
 // A rival carries a ball about `carry_distance` spots farther from home.
@@ -88,10 +88,22 @@ pub spec fn Rival.is_about_to_drop(self, ball: Loose) -> Bool {
   @activity == :carrying(ball.ball, @spot) and ball == Loose.lying(ball.ball, @spot)
 }
 
-// A ball has stopped at `target`, and none has stopped any nearer, as the crow flies.
-spec fn is_nearest_stopped(balls: [Loose], from: Spot, target: Spot) -> Bool {
-  (any ball in balls { ball.spot == target and not ball.is_rolling() }) and every other in balls {
-    other.is_rolling() or from.squared_distance(target) <= from.squared_distance(other.spot)
+// This ball has stopped, no other that has is nearer on foot, and none that's as near has been
+// loose longer.
+spec fn is_first_choice(park: Park, balls: [Loose], from: Spot, at: Int) -> Bool {
+  0 <= at < balls.size and not balls[at].is_rolling() and every other_at, other in balls {
+    other.is_rolling()
+      or if other_at < at {
+        park.distance(from, balls[at].spot) < park.distance(from, other.spot)
+      } else {
+        park.distance(from, balls[at].spot) <= park.distance(from, other.spot)
+      }
+  }
+}
+
+spec fn is_nearest_stopped(park: Park, balls: [Loose], from: Spot, target: Spot) -> Bool {
+  any at, ball in balls {
+    ball.spot == target and is_first_choice(park, balls, from, at)
   }
 }
 
@@ -108,9 +120,14 @@ pub fn Rival.act(edit self, park: Park, edit balls: List<Loose>, edit rng: rando
   claim @has_had_turn(old self)
 
   // It only chases the nearest ball that has stopped, and only picks that one up.
-  claim if @activity is :chasing(target) { is_nearest_stopped(old balls, old @spot, target) }
+  claim if @activity is :chasing(target) { is_nearest_stopped(park, old balls, old @spot, target) }
   claim if @ball() is not none and (old self).ball() is none {
-    is_nearest_stopped(old balls, old @spot, @spot)
+    is_nearest_stopped(park, old balls, old @spot, @spot)
+  }
+
+  // Any step that it takes toward that ball is on a shortest walk there.
+  claim if @activity is :chasing(target) and @spot != old @spot {
+    park.distance(old @spot, target) == step_length(@heading) + park.distance(@spot, target)
   }
 
   // If it's free and a ball has stopped, it does go.

@@ -28,12 +28,13 @@ spec fn Field.went_for_stopped_ball(self, before: Field, at: Int) -> Bool {
   }
 }
 
-// If the rival was free, it has gone for a ball that's as near as any that's still lying there.
-spec fn Field.missed_no_nearer_ball(self, before: Field, at: Int) -> Bool {
+// If the rival was free, it has gone for a ball that's as near on foot as any that's still lying
+// there.
+spec fn Field.missed_no_nearer_ball(self, before: Field, at: Int, park: Park) -> Bool {
   from = before.rivals[at].spot
   not before.rivals[at].is_free() or every ball in @loose {
     ball.is_rolling() or match @rivals[at].activity {
-      :chasing(target) => from.squared_distance(target) <= from.squared_distance(ball.spot)
+      :chasing(target) => park.distance(from, target) <= park.distance(from, ball.spot)
       :carrying(_, _) => true
       :watching | :resting(_) => false
     }
@@ -41,10 +42,10 @@ spec fn Field.missed_no_nearer_ball(self, before: Field, at: Int) -> Bool {
 }
 
 // The rival has had exactly one turn, and went only for the nearest ball that had stopped.
-spec fn Field.has_moved_rival(self, before: Field, at: Int) -> Bool {
+spec fn Field.has_moved_rival(self, before: Field, at: Int, park: Park) -> Bool {
   @rivals[at].has_had_turn(before.rivals[at])
     and @went_for_stopped_ball(before, at)
-    and @missed_no_nearer_ball(before, at)
+    and @missed_no_nearer_ball(before, at, park)
 }
 
 // The loose balls are as they were, but for stopped ones that a rival has picked up or dropped.
@@ -58,20 +59,20 @@ spec fn Field.has_kept_balls(self, before: Field) -> Bool {
     }
 }
 
-spec fn Field.has_moved_rivals(self, before: Field) -> Bool {
+spec fn Field.has_moved_rivals(self, before: Field, park: Park) -> Bool {
   @rivals.size == before.rivals.size
     and @has_kept_balls(before)
-    and every at in 0..@rivals.size { @has_moved_rival(before, at) }
+    and every at in 0..@rivals.size { @has_moved_rival(before, at, park) }
 }
 
 // Partway through the rivals' turns, when the first `carriers` of them have gone if they had a
 // ball, and the first `others` if they didn't.
-spec fn Field.is_partway(self, before: Field, carriers: Int, others: Int) -> Bool {
+spec fn Field.is_partway(self, before: Field, park: Park, carriers: Int, others: Int) -> Bool {
   @rivals.size == before.rivals.size
     and @has_kept_balls(before)
     and every at, rival in before.rivals {
       if at < if rival.ball() is none { others } else { carriers } {
-        @has_moved_rival(before, at)
+        @has_moved_rival(before, at, park)
       } else {
         identical(@rivals[at], rival)
       }
