@@ -3,7 +3,7 @@ part on_foot
 
 import random
 import ./ground { Heading, Spot, height }
-import ./routes { Routes }
+import ./routes { Moves, Routes }
 
 // The middle of the owner's blanket.
 pub const home = Spot { x: 191, y: 18 }
@@ -50,7 +50,7 @@ pub fn is_on_blanket(spot: Spot) -> Bool {
 
 // The routes are frozen because the whole game is copied at each event.
 pub type Park { pub readonly obstacles: List<Obstacle>, ways_home: Frozen<Routes> }
-  claim @ways_home.goal == home and @ways_home.has(home)
+  claim @ways_home.goal == home and @ways_home.moves == :straight and @ways_home.has(home)
   // Open ground leaves out the obstacles, and ends only at one of them or at the fence.
   claim every spot: Spot {
     if @ways_home.has(spot) { spot == home or is_clear(@obstacles, spot) }
@@ -66,7 +66,7 @@ fn is_clear(obstacles: [Obstacle], spot: Spot) -> Bool {
 }
 
 pub fn Park.new(take obstacles: List<Obstacle>) -> Park {
-  ways_home = Routes.to(home, spot => is_clear(obstacles, spot))
+  ways_home = Routes.to(home, :straight, spot => is_clear(obstacles, spot))
   Park { obstacles, ways_home: Frozen.of(ways_home) }
 }
 
@@ -108,11 +108,11 @@ pub spec fn Park.is_mapped_by(self, routes: Routes) -> Bool {
   every spot: Spot { routes.has(spot) == @is_open(spot) }
 }
 
-pub fn Park.routes_to(self, goal: Spot) -> Routes {
-  claim result.goal == goal
+pub fn Park.routes_to(self, goal: Spot, moves: Moves) -> Routes {
+  claim result.goal == goal and result.moves == moves
   claim if @is_open(goal) { @is_mapped_by(result) }
 
-  routes = Routes.to(goal, spot => @is_open(spot))
+  routes = Routes.to(goal, moves, spot => @is_open(spot))
   prove every spot: Spot {
     if @is_open(spot) { routes.has(spot) == routes.has(home) }
   } by {
@@ -151,7 +151,7 @@ spec fn reversed(heading: Heading) -> Heading { Heading.all[(Int(heading) + 4) %
 
 // The steps from one open spot to another, by way of home.
 spec fn way(park: Park, from: Spot, to: Spot) -> [Heading] {
-  decreases (park.ways_home.steps_from(from) else 0) + (park.ways_home.steps_from(to) else 0)
+  decreases (park.ways_home.length_from(from) else 0) + (park.ways_home.length_from(to) else 0)
 
   if park.ways_home.heading_from(from) is some(heading) and from.neighbor(heading) is some(next) {
     [heading] + way(park, next, to)
@@ -177,7 +177,7 @@ proof fn one_more_step(park: Park, from: Spot, steps: [Heading], last: Heading) 
 pub proof fn open_ground_is_connected(park: Park, from: Spot, to: Spot) {
   require park.is_open(from) and park.is_open(to)
   claim walk(park, from, way(park, from, to)) == to
-  decreases (park.ways_home.steps_from(from) else 0) + (park.ways_home.steps_from(to) else 0)
+  decreases (park.ways_home.length_from(from) else 0) + (park.ways_home.length_from(to) else 0)
 
   if park.ways_home.heading_from(from) is some(heading) and from.neighbor(heading) is some(next) {
     open_ground_is_connected(park, next, to)
@@ -196,9 +196,9 @@ proof fn reaches_all_or_none(park: Park, routes: Routes, spot: Spot) {
   }
 
   claim routes.has(spot) == routes.has(home)
-  decreases park.ways_home.steps_from(spot) else 0
+  decreases park.ways_home.length_from(spot) else 0
 
-  if spot != home {
-    reaches_all_or_none(park, routes, park.ways_home.next_spot(spot))
+  if spot != home and spot.neighbor(park.ways_home.next_step(spot)) is some(next) {
+    reaches_all_or_none(park, routes, next)
   }
 }

@@ -60,7 +60,7 @@ fn distance_left(park: Park, ball: Ball, from: Spot, aim: Heading) -> Int {
 
 fn toward(outing: Outing, goal: Spot, avoiding: Spot?) -> Heading {
   dog = outing.retriever
-  routes = Routes.to(goal, spot => {
+  routes = Routes.to(goal, :straight, spot => {
     outing.park.is_open(spot) and not (avoiding is some(ball) and ball.squared_distance(spot) <= 12)
   })
 

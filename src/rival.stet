@@ -52,8 +52,8 @@ spec fn Rival.has_run_toward(self, before: Rival, goal: Spot) -> Bool {
       before.spot.neighbor(@heading) == @spot
         and @routes is some(routes)
         and routes.goal == goal
-        and routes.steps_from(before.spot) is some(far)
-        and routes.steps_from(@spot) is some(near)
+        and routes.length_from(before.spot) is some(far)
+        and routes.length_from(@spot) is some(near)
         and near < far
     } else {
       true
@@ -217,7 +217,7 @@ fn Rival.run_toward(edit self, goal: Spot, park: Park) {
   routes = if @routes is some(known) and known.goal == goal {
     known
   } else {
-    Frozen.of(park.routes_to(goal))
+    Frozen.of(park.routes_to(goal, :straight))
   }
 
   @heading = routes.heading_from(@spot) else panic("open ground is connected")
