@@ -1,7 +1,6 @@
 # Notes
 
 ## Open questions
-- **Is the "nearest" ball the nearest in a straight line, or on foot?** Here it's a straight line, at every moment. So if the way round an obstacle to each of two balls leads nearer to the other, a rival turns to and fro on the spot until the balls change. Most parks have such a place, but both balls have to stop just so, and src/rival.tests has an example. Measuring on foot would end that, though a rival would then pass up a ball that looks nearer. So would having it stick to its first choice, though that ball might not stay the nearest.
 - **May she carry the balls home two at a time?** The spec says that she "refuses to leave any ball behind", and ferrying would make juggling pointless. So she keeps her mouthful while any other ball is out, and the others have to be popped onto the owner's blanket. If she is on the blanket at the last whistle, her mouthful counts too.
 - **What breaks a juggle?** The spec doesn't say. Here each pop adds one, and the juggle breaks when no ball is rolling.
 - **What does a rival do with a ball?** The spec only says that it chases one. Here it carries the ball a little way from home, drops it and rests.
@@ -9,11 +8,12 @@
 ## Rules that always hold
 1. Her mouth never holds more than two balls.
 2. Balls leave her mouth in the order they entered, and a third pops the oldest out the way she is running.
-3. A rival goes only for the nearest ball that has stopped rolling.
+3. A rival goes only for the stopped ball that's nearest on foot.
 4. No ball ever ends up somewhere she can't reach.
 5. No ball vanishes, and none appears from nowhere.
 6. The score never goes down during an outing, and nothing counts after the last whistle.
 7. However often Esc is pressed, and whenever, the game doesn't quit.
+8. A rival that's chasing a ball gets to it, so long as the stopped balls stay as they are.
 
 ## Other rules
 - Esc does nothing on a card, or on the notice that the window is too small. Each of those names L as the way to quit. L may be small or capital, exits with status 0, and does nothing while she's playing.
@@ -23,7 +23,8 @@
 - On a straight run she sidesteps a corner without changing her aim. On a diagonal one she turns to follow whatever she meets, even a corner. She sits if she meets a wall head on.
 - A loose ball is home as soon as it touches the blanket, hem included, and stays there. An outing ends early once every ball is home.
 - Dogs don't block each other or the balls, and balls don't collide.
-- Of two balls that are equally near, a rival takes the one that has been loose longer.
+- The nearest ball on foot has the shortest walk over open ground, by the steps that a dog can take. A straight step counts 1, and a diagonal step 1.4. Of two with equal walks, a rival takes the one that has been loose longer.
+- A rival follows a shortest walk to its ball. It chooses again at every tick, so it turns when a nearer ball stops.
 - A ball that hasn't been touched yet, or that a rival has dropped, counts as stopped.
 - Snatching a ball from a rival is a grab like any other, and the rival then rests.
 - The owner gives warning whistles with 20 and 10 seconds left.

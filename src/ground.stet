@@ -27,7 +27,9 @@ pub fn Heading.turned(self, eighths: Int) -> Heading {
 pub fn Heading.is_diagonal(self) -> Bool { @dx != 0 and @dy != 0 }
 
 // The length of a step, in tenths of a straight one. Whole numbers keep ties exact.
-pub fn Heading.length(self) -> Int { if @is_diagonal() { 14 } else { 10 } }
+pub fn Heading.length(self) -> Int {
+  if @is_diagonal() { 14 } else { 10 }
+}
 
 // Returns the next spot that way, or none at the fence.
 pub fn Spot.neighbor(self, heading: Heading) -> Spot? {

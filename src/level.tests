@@ -1,6 +1,7 @@
 import ./ground { Heading }
 import ./outing { Outing }
 import ./player
+import ./routes { Routes }
 
 fn outing_at(level: Level, seed: Int) -> Outing {
   var rng = random.new(seed)
@@ -47,29 +48,35 @@ test "the rules hold at every tick of a clumsy outing" (
   seed: u32,
   slips: [Heading?; 40],
 ) {
-  var current = outing_at(level, seed)
+  var current = outing_at(level, seed), known = Map<Spot, Routes>()
   for slip in slips {
     current.steer(slip else player.choose_heading(current))
     for _ in 0..2 * player.reaction_ticks {
       before = copy current
       current.tick()
-      expect_rules(before, current)
+      expect_rules(before, current, edit known)
     }
   }
 }
 
 test "the rules hold through the longest outing, under random keys" {
   seed = each(0..10)
-  var current = outing_at(hardest, seed), rng = random.new(seed)
+  var current = outing_at(hardest, seed), rng = random.new(seed), known = Map<Spot, Routes>()
   while not current.is_over() {
     if rng.below(15) == 0 { current.steer(Heading.all[rng.below(8)]) }
     before = copy current
     current.tick()
-    expect_rules(before, current)
+    expect_rules(before, current, edit known)
   }
 }
 
-fn expect_rules(before: Outing, after: Outing) {
+// `known` has the routes that have been searched for so far in this park.
+fn on_foot(park: Park, from: Spot, to: Spot, edit known: Map<Spot, Routes>) -> Int {
+  known.get_or_insert_by(to, () => park.routes_to(to, :all_eight)).length_from(from)
+    else panic("open ground is connected")
+}
+
+fn expect_rules(before: Outing, after: Outing, edit known: Map<Spot, Routes>) {
   expect after.mouth.held.size <= 2
   if before.mouth.held is [_, newer]
       and after.mouth.held != before.mouth.held
@@ -87,7 +94,8 @@ fn expect_rules(before: Outing, after: Outing) {
     from = before.rivals[at].spot
     was_beaten_to_it = after.rivals.any(other => other.spot == target and other.ball() is not none)
     expect stopped.has(target) or was_beaten_to_it
-    expect stopped.all(spot => from.squared_distance(spot) >= from.squared_distance(target))
+    walk = on_foot(after.park, from, target, edit known)
+    for spot in stopped { expect on_foot(after.park, from, spot, edit known) >= walk }
   }
 }
 

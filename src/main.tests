@@ -25,6 +25,7 @@ test "L quits a paused game, and the terminal is put back" {
 
 test "the results outlast an Esc, and L then quits" {
   run_as_written()
+  set_time_limit(120s)  // It draws every frame of a whole outing.
   start = Clock.monotonic()
   Stdin.after(1s, "\r")
   Stdin.after(77s, "\x1b")

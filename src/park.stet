@@ -103,9 +103,18 @@ pub fn Park.step(self, from: Spot, heading: Heading) -> Spot? {
   if @is_open(next) { next } else { none }
 }
 
-// These routes start from every open spot, and from no other.
+// These routes start from every open spot, and from no other. If they take all eight moves, each
+// is as short as any walk to their goal.
 pub spec fn Park.is_mapped_by(self, routes: Routes) -> Bool {
-  every spot: Spot { routes.has(spot) == @is_open(spot) }
+  opaque
+  every spot: Spot {
+    routes.has(spot) == @is_open(spot)
+      and if routes.moves == :all_eight and routes.length_from(spot) is some(length) {
+        length == @distance(spot, routes.goal)
+      } else {
+        true
+      }
+  }
 }
 
 pub fn Park.routes_to(self, goal: Spot, moves: Moves) -> Routes {
@@ -117,6 +126,14 @@ pub fn Park.routes_to(self, goal: Spot, moves: Moves) -> Routes {
     if @is_open(spot) { routes.has(spot) == routes.has(home) }
   } by {
     reaches_all_or_none(self, routes, spot)
+  }
+
+  prove every spot: Spot {
+    if moves == :all_eight and @is_open(goal) and routes.length_from(spot) is some(length) {
+      length == @distance(spot, goal)
+    }
+  } by {
+    finds_the_distance(self, routes, spot)
   }
 
   routes

@@ -3,8 +3,8 @@ import random
 import ./ball { Ball, Loose, rolling }
 import ./ground { Heading, Spot }
 import ./pace { Speed, Stride, ticks_per_second }
-import ./park { Park, home, step_length }
-import ./routes { Routes }
+import ./park { Park, home, step_gains_no_more, step_length }
+import ./routes { Moves, Routes }
 
 // A rival carries a ball about `carry_distance` spots farther from home.
 pub table Breed | speed: Speed | carry_distance: Int | rest_seconds: Size {
@@ -25,7 +25,7 @@ pub type Rival {
   pub readonly heading: Heading = :west,
   pub readonly activity: Activity = :watching,
   stride: Stride = Stride {},
-  routes: Frozen<Routes>? = none,  // Kept until the rival heads for somewhere else.
+  routes: List<Frozen<Routes>> = [],  // To each place that it might head for.
 }
 
 pub fn Rival.new(breed: Breed, spot: Spot) -> Rival { Rival { breed, spot } }
@@ -39,22 +39,23 @@ pub fn Rival.ball(self) -> Ball? {
 pub spec fn Rival.knows_its_way(self, park: Park) -> Bool {
   park.is_open(@spot)
     and (if @activity is :carrying(_, to) { park.is_open(to) } else { true })
-    and (if @routes is some(routes) { park.is_mapped_by(routes) } else { true })
+    and every routes in @routes { park.is_mapped_by(routes) }
 }
 
 pub spec fn Rival.is_free(self) -> Bool { @activity is :watching | :chasing(_) }
 
 // It has run for one tick at its breed's speed, and any step that it took shortened its way there.
 spec fn Rival.has_run_toward(self, before: Rival, goal: Spot) -> Bool {
+  opaque
   has_stepped = @spot != before.spot
   @stride.follows(before.stride, @breed.speed, before.heading, has_stepped)
     and if has_stepped {
-      before.spot.neighbor(@heading) == @spot
-        and @routes is some(routes)
-        and routes.goal == goal
-        and routes.length_from(before.spot) is some(far)
-        and routes.length_from(@spot) is some(near)
-        and near < far
+      before.spot.neighbor(@heading) == @spot and any routes in @routes {
+        routes.goal == goal
+          and routes.length_from(before.spot) is some(far)
+          and routes.length_from(@spot) is some(near)
+          and near < far
+      }
     } else {
       true
     }
@@ -88,29 +89,27 @@ pub spec fn Rival.is_about_to_drop(self, ball: Loose) -> Bool {
   @activity == :carrying(ball.ball, @spot) and ball == Loose.lying(ball.ball, @spot)
 }
 
-// This ball has stopped, no other that has is nearer on foot, and none that's as near has been
-// loose longer.
-spec fn is_first_choice(park: Park, balls: [Loose], from: Spot, at: Int) -> Bool {
-  0 <= at < balls.size and not balls[at].is_rolling() and every other_at, other in balls {
-    other.is_rolling()
-      or if other_at < at {
-        park.distance(from, balls[at].spot) < park.distance(from, other.spot)
-      } else {
-        park.distance(from, balls[at].spot) <= park.distance(from, other.spot)
-      }
+// Where the balls that have stopped are, beginning with the one that has been loose longest.
+fn stopped_spots(balls: [Loose]) -> List<Spot> {
+  balls.filter(ball => not ball.is_rolling()).map(ball => ball.spot)
+}
+
+// No other spot is nearer on foot than this one, and none that's as near comes before it.
+spec fn is_first_choice(park: Park, spots: [Spot], from: Spot, at: Int) -> Bool {
+  0 <= at < spots.size and every other_at, other in spots {
+    if other_at < at {
+      park.distance(from, spots[at]) < park.distance(from, other)
+    } else {
+      park.distance(from, spots[at]) <= park.distance(from, other)
+    }
   }
 }
 
+// A ball has stopped at `target`, and none has stopped any nearer on foot.
 spec fn is_nearest_stopped(park: Park, balls: [Loose], from: Spot, target: Spot) -> Bool {
-  any at, ball in balls {
-    ball.spot == target and is_first_choice(park, balls, from, at)
+  (any ball in balls { ball.spot == target and not ball.is_rolling() }) and every other in balls {
+    other.is_rolling() or park.distance(from, target) <= park.distance(from, other.spot)
   }
-}
-
-// Of two that are equally near, this returns the one that has been loose longer.
-fn find_nearest_stopped(balls: [Loose], from: Spot) -> Size? {
-  at = try balls.find_min_by(ball => (ball.is_rolling(), from.squared_distance(ball.spot)))
-  if balls[at].is_rolling() { none } else { at }
 }
 
 // Moves the rival on by one tick. It chooses its ball again at each one.
@@ -123,6 +122,14 @@ pub fn Rival.act(edit self, park: Park, edit balls: List<Loose>, edit rng: rando
   claim if @activity is :chasing(target) { is_nearest_stopped(park, old balls, old @spot, target) }
   claim if @ball() is not none and (old self).ball() is none {
     is_nearest_stopped(park, old balls, old @spot, @spot)
+  }
+
+  // Of two that are equally near, it chases the one that has been loose longer.
+  spec stopped = stopped_spots(old balls)
+  claim if @activity is :chasing(target) {
+    any at, spot in stopped {
+      spot == target and is_first_choice(park, stopped, old @spot, at)
+    }
   }
 
   // Any step that it takes toward that ball is on a shortest walk there.
@@ -157,7 +164,9 @@ pub fn Rival.act(edit self, park: Park, edit balls: List<Loose>, edit rng: rando
       balls.push(Loose.lying(ball, @spot))
       @rest()
     } else {
-      @run_toward(to, park)
+      // Only a chase has to be a shortest walk. This one just cuts the corners of a straight route.
+      @plan([to], :straight, park)
+      @run_along(@routes[0], park)
     }
     :resting(ticks) => @activity = if ticks > 1 { :resting(ticks - 1) } else { :watching }
   }
@@ -185,18 +194,40 @@ fn Rival.rest(edit self) { @activity = :resting(@breed.rest_seconds * ticks_per_
 fn Rival.chase(edit self, park: Park, edit balls: List<Loose>, edit rng: random.Rng) {
   proved require @knows_its_way(park) and every ball in balls { park.is_open(ball.spot) }
 
-  at = find_nearest_stopped(balls, @spot) else {
+  @plan(stopped_spots(balls), :all_eight, park)
+
+  // Of two that are equally near, this finds the first, which has been loose longer.
+  at = @routes.find_min_by(
+    routes => routes.length_from(@spot) else panic("open ground is connected")
+  ) else {
     @activity = :watching
     return
   }
 
-  target = balls[at].spot
+  target = @routes[at].goal
   if target == @spot {
-    @activity = :carrying(balls.remove(at).ball, @hiding_place(park, edit rng))
+    here = balls.find_where(ball => ball.spot == target and not ball.is_rolling())
+      else panic("a ball has stopped at each goal")
+    @activity = :carrying(balls.remove(here).ball, @hiding_place(park, edit rng))
   } else {
     @activity = :chasing(target)
-    @run_toward(target, park)
+    @run_along(@routes[at], park)
   }
+}
+
+// Leaves it with the routes to just these goals. A search covers the whole park, so it searches
+// only for a goal that's new.
+fn Rival.plan(edit self, goals: [Spot], moves: Moves, park: Park) {
+  proved require @knows_its_way(park) and every goal in goals { park.is_open(goal) }
+  claim identical(self, Rival { ..old self, routes: @routes }) and @routes.size == goals.size
+  claim every at, routes in @routes {
+    routes.goal == goals[at] and routes.moves == moves and park.is_mapped_by(routes)
+  }
+
+  @routes = goals.map(goal => {
+    @routes.first_where(known => known.goal == goal and known.moves == moves)
+      else Frozen.of(park.routes_to(goal, moves))
+  })
 }
 
 // That's west of the blanket, and clear of the fence so that the retriever can get behind the ball.
@@ -206,21 +237,20 @@ fn Rival.hiding_place(self, park: Park, edit rng: random.Rng) -> Spot {
   park.open_spot_near(Spot { x, y: rng.between(margin, ground.height - 1 - margin) })
 }
 
-fn Rival.run_toward(edit self, goal: Spot, park: Park) {
-  proved require @knows_its_way(park) and park.is_open(goal) and goal != @spot
+fn Rival.run_along(edit self, routes: Frozen<Routes>, park: Park) {
+  proved require park.is_open(@spot) and park.is_open(routes.goal) and routes.goal != @spot
+  proved require park.is_mapped_by(routes)
 
   // It always has a route, so neither panic below can happen.
-  claim never panics except [Routes.to]
-
-  if not @stride.advance(@breed.speed, @heading) { return }
-
-  routes = if @routes is some(known) and known.goal == goal {
-    known
-  } else {
-    Frozen.of(park.routes_to(goal, :straight))
+  claim never panics
+  claim if routes.moves == :all_eight and @spot != old @spot {
+    park.distance(old @spot, routes.goal)
+      == step_length(@heading) + park.distance(@spot, routes.goal)
   }
 
+  spec from = @spot
+  if not @stride.advance(@breed.speed, @heading) { return }
   @heading = routes.heading_from(@spot) else panic("open ground is connected")
   @spot = park.step(@spot, @heading) else panic("a route stays on open ground")
-  @routes = routes
+  proof step_gains_no_more(park, from, @heading, @spot, routes.goal)
 }

@@ -48,6 +48,24 @@ test "it drops the ball farther from home, and rests" {
   expect balls == [Loose.lying(:sponge, rival.spot)]
 }
 
+test "with a ball, it goes round a hedge by the side that has the fewest straight steps" {
+  lawn = Park.new([Obstacle { shape: :hedge, center: Spot { x: 58, y: 18 } }])
+  var rival = Rival {
+    breed: :poodle,
+    spot: Spot { x: 64, y: 12 },
+    activity: :carrying(:tennis, Spot { x: 48, y: 24 }),
+  }
+
+  var balls = List<Loose>(), rng = random.new(1), path = List<(Int, Int)>()
+  for tick in 1..=149 {
+    expect balls.is_empty()
+    rival.act(lawn, edit balls, edit rng)
+    if tick % 40 == 0 { path.push((rival.spot.x, rival.spot.y)) }
+  }
+
+  expect path == [(60, 17), (60, 24), (53, 24)] and balls.size == 1
+}
+
 test "it never drops a ball on the blanket" {
   rival = Rival.new(each(Breed.all), Spot { x: 199, y: 0 })
   var rng = random.new(each(0..5))
@@ -65,12 +83,18 @@ fn fetches(lawn: Park, from: Spot, take balls: List<Loose>, seconds: Int = 3) ->
   none
 }
 
+// In tenths of a step.
+fn walk_lengths(lawn: Park, from: Spot, balls: [Loose]) -> List<Size> {
+  balls.filter_map(ball => lawn.routes_to(ball.spot, :all_eight).length_from(from))
+}
+
 test "it isn't torn when the way to each of two balls leads nearer to the other" {
   lawn = Park.new([
     Obstacle { shape: :fountain, center: Spot { x: 117, y: 5 } },
     Obstacle { shape: :tree, center: Spot { x: 129, y: 6 } },
   ])
   (from, near, far) = (Spot { x: 124, y: 5 }, stopped(135, 5), stopped(114, 0))
+  expect walk_lengths(lawn, from, [near, far]) == [148, 284]
   expect fetches(lawn, from, [near, far]) == near.spot
   expect fetches(lawn, from, [far, near]) == near.spot
 
@@ -142,16 +166,27 @@ test "it takes a shortest walk to the ball that's nearest on foot, and gets it" 
 
 test "it passes up a ball behind a hedge for one that's a shorter walk" {
   lawn = Park.new([Obstacle { shape: :hedge, center: Spot { x: 100, y: 18 } }])
-  expect fetches(lawn, Spot { x: 97, y: 18 }, [stopped(103, 18), stopped(87, 18)])
-    == Spot { x: 87, y: 18 }
+  (from, behind, beyond) = (Spot { x: 97, y: 18 }, stopped(103, 18), stopped(87, 18))
+  expect walk_lengths(lawn, from, [behind, beyond]) == [176, 100]
+  expect fetches(lawn, from, [behind, beyond]) == beyond.spot
 }
 
 test "ten diagonal steps are a shorter walk than seventeen straight ones" {
-  expect fetches(Park.new([]), Spot { x: 100, y: 18 }, [stopped(83, 18), stopped(110, 28)])
-    == Spot { x: 110, y: 28 }
+  (lawn, from) = (Park.new([]), Spot { x: 100, y: 18 })
+  (straight, diagonal) = (stopped(83, 18), stopped(110, 28))
+  expect walk_lengths(lawn, from, [straight, diagonal]) == [170, 140]
+  expect fetches(lawn, from, [straight, diagonal]) == diagonal.spot
 }
 
 test "five diagonal steps tie with seven straight ones, so it takes the ball that was loose first" {
+  (lawn, from) = (Park.new([]), Spot { x: 100, y: 18 })
   (older, newer) = each((stopped(105, 23), stopped(93, 18)), (stopped(93, 18), stopped(105, 23)))
-  expect fetches(Park.new([]), Spot { x: 100, y: 18 }, [older, newer]) == older.spot
+  expect walk_lengths(lawn, from, [older, newer]) == [70, 70]
+  expect fetches(lawn, from, [older, newer]) == older.spot
+}
+
+test "of two balls on one spot, it takes the one that was loose first" {
+  (older, newer) = (Loose.lying(:football, Spot { x: 63, y: 20 }), stopped(63, 20))
+  (rival, balls) = after(20, [older, newer])
+  expect rival.ball() == :football and balls == [newer]
 }

@@ -8,6 +8,18 @@ pub fn Moves.allows(self, heading: Heading) -> Bool {
   self == :all_eight or not heading.is_diagonal()
 }
 
+// With the straight steps first, few spots have to be queued twice.
+const search_order: [Heading; 8] = [
+  :north,
+  :east,
+  :south,
+  :west,
+  :north_east,
+  :south_east,
+  :south_west,
+  :north_west,
+]
+
 // The length of a walk for each spot, by x and then y, in tenths of a straight step.
 type Lengths = [[Size?; height]; width]
 
@@ -79,7 +91,7 @@ pub fn Routes.to(goal: Spot, moves: Moves, is_clear: fn(Spot) -> Bool) -> Routes
     }
 
     length = lengths[from.x][from.y] else panic("a spot is measured before it's queued")
-    for tried, heading in Heading.all {
+    for tried, heading in search_order {
       invariant lengths[goal.x][goal.y] == 0 and lengths[from.x][from.y] == length
       invariant every spot: Spot { leads_to_goal(lengths, moves, goal, spot) }
       invariant every spot: Spot {
@@ -90,7 +102,7 @@ pub fn Routes.to(goal: Spot, moves: Moves, is_clear: fn(Spot) -> Bool) -> Routes
         if moves.allows(way) and spot.neighbor(way) is some(beside) and is_clear(beside) {
           is_settled(lengths, spot, way, beside)
             or queue.items().has(spot)
-            or (spot == from and Int(way) >= tried)
+            or (spot == from and any at in tried..8 { search_order[at] == way })
         }
       }
 
