@@ -190,3 +190,16 @@ test "of two balls on one spot, it takes the one that was loose first" {
   (rival, balls) = after(20, [older, newer])
   expect rival.ball() == :football and balls == [newer]
 }
+
+test "it gets its ball in time, while another rolls about" {
+  (lawn, ball) = (Park.new([]), stopped(70, 20))
+  (count, is_enough) = each((77, false), (78, true))
+  var ticks = List<List<Loose>>()
+  for x in 0..count {
+    ticks.push([Loose.popped(:tennis, Spot { x, y: 20 }, :east), ball])
+  }
+
+  var rng = random.new(1)
+  expect gets_its_ball(Rival.new(:dachshund, start), lawn, [ball.spot], 0, ticks, edit rng)
+    == is_enough
+}
