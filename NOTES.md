@@ -1,9 +1,7 @@
 # Notes
 
 ## Open questions
-- **May she carry the balls home two at a time?** The spec says that she "refuses to leave any ball behind", and ferrying would make juggling pointless. So she keeps her mouthful while any other ball is out, and the others have to be popped onto the owner's blanket. If she is on the blanket at the last whistle, her mouthful counts too.
-- **What breaks a juggle?** The spec doesn't say. Here each pop adds one, and the juggle breaks when no ball is rolling.
-- **What does a rival do with a ball?** The spec only says that it chases one. Here it carries the ball a little way from home, drops it and rests.
+None.
 
 ## Rules that always hold
 1. Her mouth never holds more than two balls.
@@ -16,6 +14,9 @@
 8. A rival that's chasing a ball gets to it, so long as the stopped balls stay as they are.
 
 ## Other rules
+- She doesn't ferry balls home two at a time. She keeps her mouthful while any other ball is out, so the others have to be popped onto the owner's blanket. If she is on the blanket at the last whistle, her mouthful counts too.
+- Each pop adds one to the juggle, which breaks when no ball is rolling.
+- A rival carries a ball a little way from home, drops it and rests.
 - Esc does nothing on a card, or on the notice that the window is too small. Each of those names L as the way to quit. L may be small or capital, exits with status 0, and does nothing while she's playing.
 - She grabs any ball within about three columns of her, but only while she's running. Pushing against a wall isn't running.
 - With several balls in reach, she takes one at a time: first the one that has been loose longest, and a rival's last.
