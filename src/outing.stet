@@ -7,7 +7,7 @@ import ./ground { Heading, Spot }
 import ./mouth { Mouth }
 import ./park { Park, is_on_blanket }
 import ./retriever { Retriever }
-import ./rival { Breed, Rival }
+import ./rival { Breed, Rival, is_nearest_stopped }
 
 // Where everything starts, and how long it is until the last whistle.
 pub data Setup {
@@ -223,7 +223,11 @@ fn Outing.move_rivals(edit self) {
   for at in 0..@rivals.size {
     invariant @field().is_partway(before, @park, carriers: @rivals.size, others: at)
 
-    if not had_ball[at] { @rivals[at].act(@park, edit @loose, edit @rng) }
+    if not had_ball[at] {
+      spec partway = @field()
+      @rivals[at].act(@park, edit @loose, edit @rng)
+      proof one_more_turn(before, partway, @field(), @park, at)
+    }
   }
 }
 

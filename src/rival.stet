@@ -91,6 +91,11 @@ pub spec fn Rival.is_about_to_drop(self, ball: Loose) -> Bool {
 
 // Where the balls that have stopped are, beginning with the one that has been loose longest.
 fn stopped_spots(balls: [Loose]) -> List<Spot> {
+  claim every at, ball in balls {
+    ball.is_rolling() or result.get(balls[..at].count(older => not older.is_rolling())) == ball.spot
+  }
+
+  prove every at in 0..balls.size { balls == balls[..at] + [balls[at]] + balls[at + 1..] }
   balls.filter(ball => not ball.is_rolling()).map(ball => ball.spot)
 }
 
@@ -106,7 +111,7 @@ spec fn is_first_choice(park: Park, spots: [Spot], from: Spot, at: Int) -> Bool 
 }
 
 // A ball has stopped at `target`, and none has stopped any nearer on foot.
-spec fn is_nearest_stopped(park: Park, balls: [Loose], from: Spot, target: Spot) -> Bool {
+pub spec fn is_nearest_stopped(park: Park, balls: [Loose], from: Spot, target: Spot) -> Bool {
   (any ball in balls { ball.spot == target and not ball.is_rolling() }) and every other in balls {
     other.is_rolling() or park.distance(from, target) <= park.distance(from, other.spot)
   }

@@ -181,3 +181,31 @@ proof fn counts_add_up(outing: Outing) {
     == Ball.all.sum(kind => outing.mouth.held.count(ball => ball == kind))
   prove outing.loose.size == Ball.all.sum(kind => outing.loose.count(loose => loose.ball == kind))
 }
+
+// A turn by the next rival that had no ball leaves the earlier turns as good as they were.
+proof fn one_more_turn(before: Field, partway: Field, after: Field, park: Park, at: Int) {
+  require 0 <= at < before.rivals.size and before.rivals[at].ball() is none
+  require partway.is_partway(before, park, carriers: before.rivals.size, others: at)
+  require after.rivals.size == partway.rivals.size and every other, rival in after.rivals {
+    other == at or identical(rival, partway.rivals[other])
+  }
+
+  require after.rivals[at].has_had_turn(partway.rivals[at])
+  require if after.rivals[at].activity is :chasing(target) {
+    is_nearest_stopped(park, partway.loose, partway.rivals[at].spot, target)
+  }
+
+  require if partway.rivals[at].is_free() and any ball in partway.loose { not ball.is_rolling() } {
+    after.rivals[at].activity is :chasing(_) | :carrying(_, _)
+  }
+
+  require rolling(after.loose) == rolling(partway.loose)
+  require every ball in partway.loose {
+    after.loose.has(ball) or after.rivals[at].has_picked_up(partway.rivals[at], ball)
+  }
+
+  require every ball in after.loose { partway.loose.has(ball) }
+  require after.rivals[at].ball() is none
+    or any ball in partway.loose { after.rivals[at].has_picked_up(partway.rivals[at], ball) }
+  claim after.is_partway(before, park, carriers: before.rivals.size, others: at + 1)
+}
