@@ -55,8 +55,6 @@ pub proof fn distance_is_shortest(park: Park, from: Spot, to: Spot) {
   }
 
   open_ground_is_connected(park, from, to)
-  by_home = Walk { steps: way(park, from, to) }
-  prove walk(park, from, by_home.steps) == to
 }
 
 // What a search by all eight moves leaves: it has stayed on open ground, and missed no short cut.
@@ -80,7 +78,6 @@ proof fn no_walk_is_shorter(park: Park, routes: Routes, from: Spot, steps: [Head
 
   if steps.first() is some(first) and park.step(from, first) is some(next) {
     no_walk_is_shorter(park, routes, next, steps[1..])
-    prove park.step(next, reversed(first)) == from
   }
 }
 
@@ -110,8 +107,6 @@ proof fn finds_the_distance(park: Park, routes: Routes, from: Spot) {
 
   distance_is_shortest(park, from, routes.goal)
   route_is_no_longer(park, routes, from)
-  found = Walk { steps: route(routes, from) }
-  prove park.distance(from, routes.goal) <= length(found.steps)
   prove every other: Walk {
     if walk(park, from, other.steps) == routes.goal {
       (routes.length_from(from) else 0) <= length(other.steps)
@@ -127,7 +122,6 @@ pub proof fn step_gains_no_more(park: Park, from: Spot, heading: Heading, next: 
   claim park.distance(from, to) <= step_length(heading) + park.distance(next, to)
 
   distance_is_shortest(park, from, to)
-  distance_is_shortest(park, next, to)
   prove every rest: Walk {
     if walk(park, next, rest.steps) == to {
       park.distance(from, to) <= step_length(heading) + length(rest.steps)

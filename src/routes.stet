@@ -78,7 +78,6 @@ pub fn Routes.to(goal: Spot, moves: Moves, is_clear: fn(Spot) -> Bool) -> Routes
   queue.push_back(goal)
 
   while queue.pop_front() is some(from) {
-    invariant lengths[goal.x][goal.y] == 0
     invariant every spot: Spot { leads_to_goal(lengths, moves, goal, spot) }
     invariant every spot: Spot {
       if is_measured(lengths, spot) { spot == goal or is_clear(spot) }
@@ -94,9 +93,6 @@ pub fn Routes.to(goal: Spot, moves: Moves, is_clear: fn(Spot) -> Bool) -> Routes
     for tried, heading in search_order {
       invariant lengths[goal.x][goal.y] == 0 and lengths[from.x][from.y] == length
       invariant every spot: Spot { leads_to_goal(lengths, moves, goal, spot) }
-      invariant every spot: Spot {
-        if is_measured(lengths, spot) { spot == goal or is_clear(spot) }
-      }
 
       invariant every spot: Spot, way: Heading {
         if moves.allows(way) and spot.neighbor(way) is some(beside) and is_clear(beside) {
@@ -113,7 +109,6 @@ pub fn Routes.to(goal: Spot, moves: Moves, is_clear: fn(Spot) -> Bool) -> Routes
       if is_clear(next) {
         lengths[next.x][next.y] = through
         queue.push_back(next)
-        prove is_on_the_way(lengths, next, heading.turned(4))
       }
     }
   }
