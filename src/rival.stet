@@ -199,6 +199,9 @@ fn Rival.rest(edit self) { @activity = :resting(@breed.rest_seconds * ticks_per_
 fn Rival.chase(edit self, park: Park, edit balls: List<Loose>, edit rng: random.Rng) {
   proved require @knows_its_way(park) and every ball in balls { park.is_open(ball.spot) }
 
+  // It has a route to every stopped ball, so neither panic below can happen.
+  claim never panics except [Routes.to]
+
   @plan(stopped_spots(balls), :all_eight, park)
 
   // Of two that are equally near, this finds the first, which has been loose longer.
