@@ -12,6 +12,11 @@ None.
 6. The score never goes down during an outing, and nothing counts after the last whistle.
 7. However often Esc is pressed, and whenever, the game doesn't quit.
 8. A rival that's chasing a ball gets to it, so long as the stopped balls stay as they are.
+9. A saved record never gets worse, even if a game is killed while saving, or two games save at once.
+10. A record changes only to what a finished outing at that level scored.
+11. A locked level can't be played.
+12. A file that's unreadable, cut short or not a book is never overwritten.
+13. Running the tests leaves the player's own book alone.
 
 ## Other rules
 - She doesn't ferry balls home two at a time. She keeps her mouthful while any other ball is out, so the others have to be popped onto the owner's blanket. If she is on the blanket at the last whistle, her mouthful counts too.
@@ -31,3 +36,12 @@ None.
 - The owner gives warning whistles with 20 and 10 seconds left.
 - A failed level, and the sixth, repeat in a new park.
 - Shrinking the window below 80 by 24 pauses the outing.
+- Every outing that ends counts toward its level's records, passed or not, with or without `--seed`. An abandoned one doesn't.
+- An outing has a time only if every ball is home, even on the very last tick. It goes by the outing's own clock, and is rounded up to tenths of a second before it's compared. A tie isn't a new record.
+- The book's mark starts on the current level, and moves among the open ones without wrapping. Enter is the only way back from the book.
+- After R, the same keys at the same ticks give the same result. R after a pass stays on that level.
+- Only Enter on the results brings a new park. Picking a level keeps the one on show.
+- B works only on a briefing, and R only on the Paused and results cards. Either may be small or capital. Neither works on the notice that the window is too small.
+- A game reads the file only as it starts and as an outing ends. It then takes in any better records before it judges what's new, even if it can't save.
+- A variable that's set but empty counts as unset. If something other than a folder is in the way of the book's folder, there's no file: the game starts with an empty book, and can't save.
+- A save waits up to two seconds for another game's to finish, and then counts as failed.
