@@ -1,7 +1,7 @@
 // A session of outings, one after another. This module knows nothing about the screen.
 import random
 import ./ground { Heading }
-import ./level { Level }
+import ./level { Draw, Level }
 import ./outing { Outing, Score }
 
 // An outing is a success if at least this many balls get home.
@@ -14,6 +14,7 @@ pub type App {
   pub readonly level: Level = 1,
   pub readonly outing: Outing,
   pub readonly best: Score = Score {},  // The two parts may come from different outings.
+  draw: Draw,
   rng: random.Rng,
 }
   claim @outing.collection.size >= 3
@@ -36,24 +37,23 @@ pub type App {
     @best.longest_juggle == old @best.longest_juggle
       or (@phase == :results and @best.longest_juggle == @outing.score().longest_juggle)
   }
-  // She goes up one level for bringing three or more balls home, and the level never changes
-  // otherwise.
-  claim every method {
-    @level
-      == if old @phase == :results and @phase != :results and (old @outing).home.size >= 3 {
-        min(old @level + 1, 6)
-      } else {
-        old @level
-      }
+  // Nothing but `proceed` changes the level or the park, or draws on the parks to come.
+  claim every method except [proceed] {
+    @level == old @level and identical(@draw, old @draw) and identical(@rng, old @rng)
   }
 
 pub fn App.new(seed: u64) -> App {
   claim result.phase == :briefing and result.level == 1
-  claim result.best == Score {} and result.outing.score() == Score {}
+  claim result.best == Score {} and result.outing.score() == Score {} and result.is_at_start()
 
   var rng = random.new(seed)
-  first = Outing.new(level.setup(1, edit rng))
-  App { outing: first, rng }
+  draw = Draw.random(edit rng)
+  App { outing: Outing.new(level.setup(1, draw)), draw, rng }
+}
+
+// The briefing is up, for the one outing that this level and this draw make.
+spec fn App.is_at_start(self) -> Bool {
+  @phase == :briefing and identical(@outing, Outing.new(level.setup(@level, @draw)))
 }
 
 // Nothing has changed but the retriever, who is still on the same spot.
@@ -113,17 +113,34 @@ pub fn App.has_passed(self) -> Bool {
 // Starts or resumes the outing, or sets up the next one if it's over.
 pub fn App.proceed(edit self) {
   claim if old @phase == :results {
-    @phase == :briefing and @outing.score() == Score {}
+    @is_at_start() and @outing.score() == Score {}
   } else {
-    @phase == :playing and identical(@outing, old @outing)
+    identical(self, App { ..old self, phase: :playing })
+  }
+
+  // She goes up one level for bringing three or more balls home.
+  claim if old @phase == :results {
+    @level == if (old @outing).home.size >= 3 { min(old @level + 1, 6) } else { old @level }
   }
 
   match @phase {
     :briefing | :playing | :paused => @phase = :playing
     :results => {
       if @has_passed() and @level < level.hardest { @level += 1 }
-      @outing = Outing.new(level.setup(@level, edit @rng))
-      @phase = :briefing
+      @draw = Draw.random(edit @rng)
+      @brief()
     }
   }
+}
+
+// Goes back to the briefing for the same outing, from the Paused card or the results.
+pub fn App.try_again(edit self) {
+  claim if old @phase is :paused | :results { @is_at_start() } else { identical(self, old self) }
+
+  if @phase is :paused | :results { @brief() }
+}
+
+fn App.brief(edit self) {
+  @outing = Outing.new(level.setup(@level, @draw))
+  @phase = :briefing
 }

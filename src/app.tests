@@ -86,3 +86,44 @@ test "a seed gives the same parks in the same order, however the outings go" (
     expect one.outing.park.obstacles == other.outing.park.obstacles
   }
 }
+
+// Steers her every fifth tick, and returns where the balls and the rivals were each time.
+fn App.wander(edit self, ticks: Int) -> List<Spot> {
+  var rng = random.new(3), seen = List<Spot>()
+  @proceed()
+  for tick in 0..ticks {
+    if tick % 5 == 0 {
+      @steer(if rng.below(2) == 0 { :east } else { Heading.all[rng.below(8)] })
+      seen += @outing.balls_out().map(((_, spot)) => spot) + @outing.rivals.map(rival => rival.spot)
+    }
+
+    @tick()
+  }
+
+  seen
+}
+
+test "on another try, the same keys at the same ticks give the same result" {
+  var app = App.new(each(1, 2, 3))
+  first = app.wander(3000)
+  score = app.outing.score()
+  expect app.phase == :results
+  app.try_again()
+  _ = app.wander(900)
+  app.pause()
+  app.try_again()
+  expect app.wander(3000) == first and app.outing.score() == score
+}
+
+test "trying again after a pass keeps the level, and uses up no park" {
+  var retried = App.new(7), straight = App.new(7)
+  retried.bring_home(3)
+  retried.try_again()
+  expect retried.level == 1 and retried.outing.park.obstacles == straight.outing.park.obstacles
+
+  retried.bring_home(3)
+  straight.bring_home(3)
+  retried.proceed()
+  straight.proceed()
+  expect retried.outing.park.obstacles == straight.outing.park.obstacles
+}

@@ -14,16 +14,26 @@ pub fn ball_count(level: Level) -> Size { level + 2 }
 
 pub fn seconds(level: Level) -> Size { 60 + 15 * level }
 
-pub fn setup(level: Level, edit rng: random.Rng) -> Setup {
+// All that chance decides about an outing. It suits any level, so a seed's parks don't depend on
+// which levels are played.
+pub type Draw { pub readonly park: Park, seed: u64 }
+  claim @park.is_open(gate)
+
+pub fn Draw.random(edit rng: random.Rng) -> Draw {
+  park = Park.random(edit rng)
+  Draw { park, seed: rng.next() }
+}
+
+pub fn setup(level: Level, draw: Draw) -> Setup {
+  claim identical(result.park, draw.park)
+
   // There are always more balls than her mouth holds.
   claim result.balls.size >= 3
 
   // She starts at the west end, and can walk home from there.
   claim result.start.x < 10 and result.park.is_open(result.start)
 
-  // Every level draws the same from `rng`, so that a seed's parks don't depend on how she does.
-  park = Park.random(edit rng)
-  seed = rng.next()
+  (park, seed) = (draw.park, draw.seed)
   var scatter = random.stream(seed, 1)
 
   var balls = List<(Ball, Spot)>()

@@ -5,7 +5,7 @@ import ./routes { Routes }
 
 fn outing_at(level: Level, seed: Int) -> Outing {
   var rng = random.new(seed)
-  Outing.new(setup(level, edit rng))
+  Outing.new(setup(level, Draw.random(edit rng)))
 }
 
 test "the levels go from three balls and one rival to eight and three" {

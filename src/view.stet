@@ -40,9 +40,11 @@ pub fn show(edit app: App) {
     show_outing(app.outing, min(columns, scene.columns))
     match app.phase {
       :playing => play(edit app)
-      :briefing => card(edit app, "Room for Two Balls: level {app.level}", "start", cards.briefing)
-      :paused => card(edit app, "Paused", "carry on", _ => {})
-      :results => card(edit app, "Home time", "go out again", cards.results)
+      :briefing =>
+        card(edit app, "Room for Two Balls: level {app.level}", "Enter start", cards.briefing)
+      :paused => card(edit app, "Paused", "Enter carry on   R try again", _ => {})
+      :results =>
+        card(edit app, "Home time", "Enter go out again   R try this park again", cards.results)
     }
   })
 }
@@ -60,14 +62,15 @@ fn offer_to_leave() {
 }
 
 // No key that's used for running closes a card, since one may be held as the whistle blows.
-fn card(edit app: App, title: Str, action: Str, contents: fn(App)) {
+fn card(edit app: App, title: Str, keys: Str, contents: fn(App)) {
   ui.dialog(app.phase.name, title, width: :fixed(66), gap: 1, () => {
     contents(app)
     if ui.is_pressed(:enter) { app.proceed() }
+    if ui.is_pressed(:char('R')) or ui.is_pressed(:char('r')) { app.try_again() }
     offer_to_leave()
 
     // `ui.key_help` would show a small l, which looks like a 1.
-    ui.label("Enter {action}   L quit", Style { dim: true })
+    ui.label("{keys}   L quit", Style { dim: true })
   })
 }
 

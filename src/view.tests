@@ -233,3 +233,38 @@ test "any keys, in any window, leave the game showing or asking for room" (
     expect game.screen().contains("Whistle") == (columns >= 80 and rows / 2 >= 24)
   }
 }
+
+test "R does nothing while she runs, and after a pause it goes back to the start of the outing" {
+  var game = new_game()
+  (start, briefing) = (copy game.state.outing, game.screen())
+  game.press("\rd")
+  while game.state.outing.juggle == 0 { game.wait(1) }
+  game.press("rRbB")
+  expect game.state.phase == :playing and game.state.outing.retriever.is_running
+
+  game.press("\x1b")
+  expect game.screen().contains("Enter carry on   R try again   L quit")
+  game.press(each("r", "R"))
+  again = copy game.state.outing
+  expect game.screen() == briefing and again.park.obstacles == start.park.obstacles
+  expect again.retriever == start.retriever and again.mouth.held.is_empty()
+  expect again.loose == start.loose and again.ticks_left == 75 * 40
+  expect again.rivals.map(rival => rival.spot) == start.rivals.map(rival => rival.spot)
+  expect game.state.best == App.new(1).best
+}
+
+test "R works on the Paused card and the results, and nowhere else" {
+  (phase, has_room) = (each(Phase.all), each(true, false))
+  var game = showing(phase, has_room)
+  before = game.screen()
+  is_offered = has_room and phase is :paused | :results
+  expect before.contains("   R try ") == is_offered
+
+  phase_before = game.state.phase
+  game.press(each("r", "R"))
+  if is_offered {
+    expect game.state.phase == :briefing and game.screen().contains("Whistle 75s")
+  } else {
+    expect game.state.phase == phase_before and game.screen() == before
+  }
+}
