@@ -1,5 +1,6 @@
 // A session of outings, one after another. This module knows nothing about the screen.
 import random
+import ./book { Beaten, Book, Scores }
 import ./ground { Heading }
 import ./level { Draw, Level }
 import ./outing { Outing, Score }
@@ -13,42 +14,37 @@ pub type App {
   pub readonly phase: Phase = :briefing,
   pub readonly level: Level = 1,
   pub readonly outing: Outing,
-  pub readonly best: Score = Score {},  // The two parts may come from different outings.
+  pub readonly book: Book,
+  pub readonly beaten: Beaten = Beaten {},  // By the last outing to end.
   draw: Draw,
   rng: random.Rng,
 }
   claim @outing.collection.size >= 3
-  // The results are only shown for an outing that has ended, and the best scores include it.
+  claim @outing.ticks_left <= level.ticks(@level)
+  // The results are only shown for an outing that has ended, and its level's records include it.
   claim if @phase == :results {
-    @outing.is_over()
-      and @best.balls_home >= @outing.score().balls_home
-      and @best.longest_juggle >= @outing.score().longest_juggle
+    @outing.is_over() and @book.records(@level).is_no_worse_than(@scored())
   }
-  // Best scores last until the player quits.
+  // No record ever gets worse.
   claim every method {
-    @best.balls_home >= old @best.balls_home and @best.longest_juggle >= old @best.longest_juggle
+    every at: Level { @book.records(at).is_no_worse_than((old @book).records(at)) }
   }
-  // A best score changes only to one that an outing has just ended with.
+  // The book changes only as an outing ends, so an abandoned one doesn't count.
   claim every method {
-    @best.balls_home == old @best.balls_home
-      or (@phase == :results and @best.balls_home == @outing.score().balls_home)
-  }
-  claim every method {
-    @best.longest_juggle == old @best.longest_juggle
-      or (@phase == :results and @best.longest_juggle == @outing.score().longest_juggle)
+    @book == old @book or (old @phase == :playing and @phase == :results)
   }
   // Nothing but `proceed` changes the level or the park, or draws on the parks to come.
   claim every method except [proceed] {
     @level == old @level and identical(@draw, old @draw) and identical(@rng, old @rng)
   }
 
-pub fn App.new(seed: u64) -> App {
+pub fn App.new(seed: u64, book: Book = Book.empty()) -> App {
   claim result.phase == :briefing and result.level == 1
-  claim result.best == Score {} and result.outing.score() == Score {} and result.is_at_start()
+  claim result.book == book and result.outing.score() == Score {} and result.is_at_start()
 
   var rng = random.new(seed)
   draw = Draw.random(edit rng)
-  App { outing: Outing.new(level.setup(1, draw)), draw, rng }
+  App { outing: Outing.new(level.setup(1, draw)), book, draw, rng }
 }
 
 // The briefing is up, for the one outing that this level and this draw make.
@@ -85,15 +81,39 @@ pub fn App.tick(edit self) {
       and ((old @outing).is_over() or @outing.ticks_left == old @outing.ticks_left - 1)
   }
 
+  // A record changes only to what an outing at that level has just ended with.
+  claim if old @phase == :playing and @phase == :results {
+    @book == (old @book).including(@level, @scored())
+      and @beaten == @scored().beats((old @book).records(@level))
+  }
+
   if @phase != :playing { return }
   @outing.tick()
   if not @outing.is_over() { return }
 
-  score = @outing.score()
+  scored = @scored()
+  @beaten = scored.beats(@book.records(@level))
+  @book = @book.including(@level, scored)
   @phase = :results
-  @best = Score {
-    longest_juggle: max(@best.longest_juggle, score.longest_juggle),
-    balls_home: max(@best.balls_home, score.balls_home),
+}
+
+// What the outing has scored. Its time goes by its own clock, which stops in a pause.
+pub fn App.scored(self) -> Scores {
+  claim result.balls_home == @outing.home.size
+  claim result.longest_juggle == @outing.score().longest_juggle
+  claim result.time
+    == if @outing.home.size == @outing.collection.size {
+      some(book.time_of(level.ticks(@level) - @outing.ticks_left))
+    } else {
+      none
+    }
+
+  score = @outing.score()
+  time = book.time_of(level.ticks(@level) - @outing.ticks_left)
+  Scores {
+    balls_home: score.balls_home,
+    longest_juggle: score.longest_juggle,
+    time: if @outing.is_every_ball_home() { time } else { none },
   }
 }
 

@@ -1,4 +1,5 @@
 import ./ball { Ball }
+import ./book { scores }
 import ./cards
 import ./ground { Spot }
 import ./outing { Setup }
@@ -19,7 +20,7 @@ fn App.sit_it_out(edit self) {
 test "three balls home opens the next level, and fewer repeats it in a new park" {
   var app = App.new(1)
   app.play_well()
-  record = app.outing.score()
+  record = app.scored()
   expect app.phase == :results and record.balls_home == 3
   app.proceed()
   expect app.phase == :briefing and app.level == 2 and app.outing.score() == Score {}
@@ -28,7 +29,7 @@ test "three balls home opens the next level, and fewer repeats it in a new park"
   app.sit_it_out()
   app.proceed()
   expect app.level == 2 and app.outing.park.obstacles != failed_in
-  expect app.best == record
+  expect app.book == Book.empty().including(1, record)
 }
 
 test "the hardest level repeats" {
@@ -51,16 +52,16 @@ test "it takes three balls home to pass, however many are left behind" {
   (balls_home, next_level) = each((0, 3), (1, 3), (2, 3), (3, 4), (4, 4), (5, 4))
   var app = App { ..App.new(1), level: 3 }
   app.bring_home(balls_home)
-  expect app.best.balls_home == balls_home and app.has_passed() == (next_level == 4)
+  expect app.book.records(3).balls_home == balls_home and app.has_passed() == (next_level == 4)
   expect cards.verdict(app).starts_with("She needs 3") == (next_level == 3)
   app.proceed()
   expect app.level == next_level and app.outing.collection.size == next_level + 2
 }
 
-test "the two best scores may come from different outings" {
-  var app = App { ..App.new(1), best: Score { longest_juggle: 9, balls_home: 1 } }
+test "a level's records may come from different outings" {
+  var app = App.new(1, Book.empty().including(1, scores(1, 9, none)))
   app.bring_home(4)
-  expect app.best == Score { longest_juggle: 9, balls_home: 4 }
+  expect app.book.records(1) == scores(4, 9, none)
 }
 
 test "a seed gives the same second park, whether or not she passes the first level" {
@@ -126,4 +127,19 @@ test "trying again after a pass keeps the level, and uses up no park" {
   retried.proceed()
   straight.proceed()
   expect retried.outing.park.obstacles == straight.outing.park.obstacles
+}
+
+// Ends the outing that's being played, with this score, once this many ticks have gone by.
+pub fn end_with(edit app: App, balls_home: Size, juggle: Size, ticks: Size) {
+  (count, ticks_left) = (level.ball_count(app.level), level.ticks(app.level) - ticks + 1)
+  app.outing = outing.about_to_score(balls_home, count, juggle, ticks_left)
+  app.tick()
+  expect app.phase == :results
+}
+
+test "getting every ball home on the very last tick sets a time" {
+  var app = App { ..App.new(1), level: 2, phase: :playing }
+  app.outing = outing.down_to_the_wire()
+  while app.phase == :playing { app.tick() }
+  expect app.outing.ticks_left == 0 and app.book.records(2) == scores(4, 6, 900)
 }

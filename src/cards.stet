@@ -3,6 +3,7 @@ import extra/term_ui as ui
 import extra/tui { Run, Style }
 import ./app { App, balls_to_pass }
 import ./ball { Ball }
+import ./book { Seconds }
 import ./level
 import ./status
 
@@ -43,22 +44,32 @@ pub fn verdict(app: App) -> Text {
 }
 
 pub fn results(app: App) {
-  score = app.outing.score()
+  (scored, records, beaten) = (app.scored(), app.book.records(app.level), app.beaten)
   ui.label(verdict(app), Style { bold: true })
   ui.column(() => {
-    score_line("Longest juggle", "{score.longest_juggle}", app.best.longest_juggle)
+    score_line(
+      "Longest juggle",
+      "{scored.longest_juggle}",
+      "{records.longest_juggle}",
+      beaten.longest_juggle,
+    )
     score_line(
       "Balls home",
-      "{score.balls_home} of {app.outing.collection.size}",
-      app.best.balls_home,
+      "{scored.balls_home} of {app.outing.collection.size}",
+      "{records.balls_home}",
+      beaten.balls_home,
     )
+    score_line("Time", time_text(scored.time), time_text(records.time), beaten.time)
   })
 }
 
-fn score_line(title: Str, value: Str, best: Int) {
+fn time_text(time: Seconds?) -> Text { "{(time else return "no time").text()} seconds" }
+
+fn score_line(title: Str, value: Str, record: Str, is_new: Bool) {
   ui.styled_text([
     Run { text: title.pad_end(16) },
-    Run { text: value.pad_end(10), style: Style { bold: true } },
-    Run { text: "best so far {best}", style: Style { dim: true } },
+    Run { text: value.pad_end(15), style: Style { bold: true } },
+    Run { text: "record {record}".pad_end(21), style: Style { dim: true } },
+    Run { text: if is_new { "New record" } else { "" }, style: Style { bold: true } },
   ])
 }

@@ -14,6 +14,8 @@ pub fn ball_count(level: Level) -> Size { level + 2 }
 
 pub fn seconds(level: Level) -> Size { 60 + 15 * level }
 
+pub fn ticks(level: Level) -> Size { seconds(level) * ticks_per_second }
+
 // All that chance decides about an outing. It suits any level, so a seed's parks don't depend on
 // which levels are played.
 pub type Draw { pub readonly park: Park, seed: u64 }
@@ -25,7 +27,7 @@ pub fn Draw.random(edit rng: random.Rng) -> Draw {
 }
 
 pub fn setup(level: Level, draw: Draw) -> Setup {
-  claim identical(result.park, draw.park)
+  claim identical(result.park, draw.park) and result.ticks == ticks(level)
 
   // There are always more balls than her mouth holds.
   claim result.balls.size >= 3
@@ -49,5 +51,5 @@ pub fn setup(level: Level, draw: Draw) -> Setup {
     rivals.push((Breed.all[index], Spot { x: 70 + 40 * index, y }))
   }
 
-  Setup { park, start: gate, balls, rivals, ticks: seconds(level) * ticks_per_second, seed }
+  Setup { park, start: gate, balls, rivals, ticks: ticks(level), seed }
 }

@@ -245,3 +245,17 @@ test "a ball that stops at her feet can be grabbed again, once its flight is ove
   outing.tick()
   expect outing.mouth.held == [:tennis, :sponge]
 }
+
+// In the next tick, this many of the balls get home.
+pub fn about_to_score(balls_home: Size, count: Size, juggle: Size, ticks_left: Size) -> Outing {
+  balls =
+    List.filled_by(count, at => (Ball.tennis, ground.X(if at < balls_home { 190 } else { 50 })))
+  Outing { ..running_from(0, balls, ticks_left), longest_juggle: juggle }
+}
+
+// After a juggle of 6, two balls get home, and she reaches the blanket with the other two on the
+// very last tick.
+pub fn down_to_the_wire() -> Outing {
+  balls: List<(Ball, ground.X)> = [(:tennis, 175), (:sponge, 178), (:football, 195), (:tennis, 195)]
+  Outing { ..running_from(170, balls, 40), longest_juggle: 6 }
+}

@@ -1,5 +1,6 @@
 // A Session runs the view with no terminal.
-import ./app { Phase }
+import ./app { Phase, end_with }
+import ./book { Book, scores }
 import ./player
 
 type Game { state: App, session: ui.Session }
@@ -19,6 +20,15 @@ fn Game.wait(edit self, ticks: Int) {
     @session.advance(25ms)
     _ = @screen()
   }
+}
+
+// Returns the lines of the card that's up, with single spaces.
+fn Game.card(edit self) -> List<Text> {
+  screen = @screen()
+  screen.lines().filter_map(line => {
+    (_, some(inside)) = line.cut_text("│") else return none
+    inside.cut_text("│").0.words().list().join(" ")
+  })
 }
 
 fn new_game() -> Game {
@@ -129,7 +139,7 @@ test "the results show both scores, and stay up under running keys" {
   // In the next outing she never moves.
   game.press("\r")
   while game.state.phase == :playing { game.state.tick() }
-  expect game.screen().contains("Longest juggle  0         best so far 1")
+  expect game.card().has("Longest juggle 0 record 1")
 }
 
 test "a window that's too small pauses the outing" {
@@ -250,7 +260,7 @@ test "R does nothing while she runs, and after a pause it goes back to the start
   expect again.retriever == start.retriever and again.mouth.held.is_empty()
   expect again.loose == start.loose and again.ticks_left == 75 * 40
   expect again.rivals.map(rival => rival.spot) == start.rivals.map(rival => rival.spot)
-  expect game.state.best == App.new(1).best
+  expect game.state.book == Book.empty()
 }
 
 test "R works on the Paused card and the results, and nowhere else" {
@@ -267,4 +277,49 @@ test "R works on the Paused card and the results, and nowhere else" {
   } else {
     expect game.state.phase == phase_before and game.screen() == before
   }
+}
+
+test "the results show the level's records, and say which are new" {
+  var game = after_pressing("")
+  end_with(edit game.state, 3, juggle: 17, ticks: 641)
+  expect game.card().has("Longest juggle 17 record 17 New record")
+  expect game.card().has("Balls home 3 of 3 record 3 New record")
+  expect game.card().has("Time 16.1 seconds record 16.1 seconds New record")
+
+  game.press("r\r")
+  end_with(edit game.state, 3, juggle: 20, ticks: 644)
+  expect game.card().has("Longest juggle 20 record 20 New record")
+  expect game.card().has("Balls home 3 of 3 record 3")
+  expect game.card().has("Time 16.1 seconds record 16.1 seconds")
+
+  game.press("r\r")
+  end_with(edit game.state, 3, juggle: 9, ticks: 640)
+  expect game.card().has("Longest juggle 9 record 20")
+  expect game.card().has("Balls home 3 of 3 record 3")
+  expect game.card().has("Time 16.0 seconds record 16.0 seconds New record")
+
+  game.press("r\r")
+  end_with(edit game.state, 2, juggle: 0, ticks: 3000)
+  expect game.card().has("Time no time record 16.0 seconds") and not game.screen().contains("New")
+  expect game.state.book == Book.empty().including(1, scores(3, 20, 160))
+}
+
+test "a pause doesn't count toward the time" {
+  var game = after_pressing(""), ticks = 0
+  while game.state.phase == :playing {
+    if ticks % player.reaction_ticks == 0 {
+      game.state.steer(player.choose_heading(game.state.outing))
+    }
+
+    game.state.tick()
+    ticks += 1
+    if ticks == 100 {
+      game.press("\x1b")
+      game.session.advance(1h)
+      game.wait(5)
+      game.press("\r")
+    }
+  }
+
+  expect game.state.book.records(1).time == book.time_of(ticks)
 }

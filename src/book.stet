@@ -1,0 +1,93 @@
+// The record book: the best that has been done at each level.
+import ./level { Level }
+import ./pace { ticks_per_second }
+
+pub type Seconds = Decimal(1) where it >= 0
+
+// An outing's time, which is rounded up to tenths of a second.
+pub fn time_of(ticks: Size) -> Seconds {
+  // A tenth is four ticks.
+  claim 4 * (result.units - 1) < ticks <= 4 * result.units
+
+  Seconds.units(ticks.ceil_div(ticks_per_second / 10))
+}
+
+// What one outing scored, or a level's three records, which may come from different outings.
+// There's a time only for getting every ball home.
+pub data Scores { balls_home: Size, longest_juggle: Size, time: Seconds? }
+
+pub const unplayed = Scores { balls_home: 0, longest_juggle: 0, time: none }
+
+// Which of a level's records an outing beat.
+pub data Beaten { balls_home: Bool = false, longest_juggle: Bool = false, time: Bool = false }
+
+pub spec fn Scores.is_no_worse_than(self, other: Scores) -> Bool {
+  @balls_home >= other.balls_home
+    and @longest_juggle >= other.longest_juggle
+    and if other.time is some(theirs) { @time is some(ours) and ours <= theirs } else { true }
+}
+
+// Each of the three comes from one of these, and is no worse than the other's.
+pub spec fn Scores.is_best_of(self, one: Scores, other: Scores) -> Bool {
+  @is_no_worse_than(one)
+    and @is_no_worse_than(other)
+    and (@balls_home == one.balls_home or @balls_home == other.balls_home)
+    and (@longest_juggle == one.longest_juggle or @longest_juggle == other.longest_juggle)
+    and (@time == one.time or @time == other.time)
+}
+
+fn best_of(one: Scores, other: Scores) -> Scores {
+  claim result.is_best_of(one, other)
+
+  Scores {
+    balls_home: max(one.balls_home, other.balls_home),
+    longest_juggle: max(one.longest_juggle, other.longest_juggle),
+    time: if is_quicker(other.time, one.time) { other.time } else { one.time },
+  }
+}
+
+fn is_quicker(time: Seconds?, record: Seconds?) -> Bool {
+  ours = time else return false
+  ours < (record else return true)
+}
+
+pub fn Scores.beats(self, records: Scores) -> Beaten {
+  // A record is new just when it changes, so a tie isn't.
+  claim every best: Scores {
+    if best.is_best_of(self, records) {
+      result.balls_home == (best.balls_home != records.balls_home)
+        and result.longest_juggle == (best.longest_juggle != records.longest_juggle)
+        and result.time == (best.time != records.time)
+    }
+  }
+
+  Beaten {
+    balls_home: @balls_home > records.balls_home,
+    longest_juggle: @longest_juggle > records.longest_juggle,
+    time: is_quicker(@time, records.time),
+  }
+}
+
+pub type Book { levels: [Scores; level.hardest] }
+
+pub fn Book.empty() -> Book {
+  claim every at: Level {
+    result.records(at) == Scores { balls_home: 0, longest_juggle: 0, time: none }
+  }
+
+  Book { levels: [unplayed; level.hardest] }
+}
+
+pub fn Book.records(self, at: Level) -> Scores { @levels[at - 1] }
+
+// Returns the book after an outing at this level.
+pub fn Book.including(self, played: Level, scored: Scores) -> Book {
+  claim result.records(played).is_best_of(@records(played), scored)
+  claim every other: Level {
+    if other != played { result.records(other) == @records(other) }
+  }
+
+  var book = self
+  book.levels[played - 1] = best_of(@records(played), scored)
+  book
+}

@@ -1,0 +1,28 @@
+// Scores as the ticket's cases give them, with the time in tenths of a second.
+pub fn scores(balls_home: Size, longest_juggle: Size, tenths: Size?) -> Scores {
+  Scores { balls_home, longest_juggle, time: tenths.map(count => Seconds.units(count)) }
+}
+
+test "a time is rounded up to tenths of a second" {
+  (ticks, text) =
+    each((1, "0.1"), (640, "16.0"), (641, "16.1"), (644, "16.1"), (645, "16.2"), (3600, "90.0"))
+  expect time_of(ticks).text() == text
+}
+
+test "each record is judged by itself, and a tie isn't new" {
+  (scored, beaten, after) = each(
+    (scores(3, 17, 161), Beaten {}, scores(3, 17, 161)),
+    (scores(0, 0, none), Beaten {}, scores(3, 17, 161)),
+    (scores(4, 16, 162), Beaten { balls_home: true }, scores(4, 17, 161)),
+    (scores(2, 18, none), Beaten { longest_juggle: true }, scores(3, 18, 161)),
+    (scores(3, 0, 160), Beaten { time: true }, scores(3, 17, 160)),
+  )
+  book = Book.empty().including(2, scores(3, 17, 161))
+  expect scored.beats(book.records(2)) == beaten
+  expect book.including(2, scored) == Book.empty().including(2, after)
+}
+
+test "any time beats no time, and an outing that scores nothing beats nothing" {
+  expect scores(0, 0, 1500).beats(unplayed) == Beaten { time: true }
+  expect unplayed.beats(unplayed) == Beaten {}
+}
