@@ -2,17 +2,14 @@
 import random
 import ./book { Beaten, Book, Scores }
 import ./ground { Heading }
-import ./level { Draw, Level }
+import ./level { Draw, Level, balls_to_pass }
 import ./outing { Outing, Score }
-
-// An outing is a success if at least this many balls get home.
-pub const balls_to_pass = 3
 
 pub type Phase = briefing | playing | paused | results
 
 pub type App {
   pub readonly phase: Phase = :briefing,
-  pub readonly level: Level = 1,
+  pub readonly level: Level,
   pub readonly outing: Outing,
   pub readonly book: Book,
   pub readonly beaten: Beaten = Beaten {},  // By the last outing to end.
@@ -20,6 +17,8 @@ pub type App {
   rng: random.Rng,
 }
   claim @outing.collection.size >= 3
+  // A locked level can't be played.
+  claim @book.is_open(@level)
   claim @outing.ticks_left <= level.ticks(@level)
   // The results are only shown for an outing that has ended, and its level's records include it.
   claim if @phase == :results {
@@ -39,12 +38,13 @@ pub type App {
   }
 
 pub fn App.new(seed: u64, book: Book = Book.empty()) -> App {
-  claim result.phase == :briefing and result.level == 1
+  claim result.phase == :briefing and result.level == book.highest_open()
   claim result.book == book and result.outing.score() == Score {} and result.is_at_start()
 
   var rng = random.new(seed)
   draw = Draw.random(edit rng)
-  App { outing: Outing.new(level.setup(1, draw)), book, draw, rng }
+  first = book.highest_open()
+  App { level: first, outing: Outing.new(level.setup(first, draw)), book, draw, rng }
 }
 
 // The briefing is up, for the one outing that this level and this draw make.

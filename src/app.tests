@@ -1,5 +1,5 @@
 import ./ball { Ball }
-import ./book { scores }
+import ./book { open_to, scores }
 import ./cards
 import ./ground { Spot }
 import ./outing { Setup }
@@ -33,7 +33,7 @@ test "three balls home opens the next level, and fewer repeats it in a new park"
 }
 
 test "the hardest level repeats" {
-  var app = App { ..App.new(1), level: 6 }
+  var app = App.new(1, open_to(6))
   app.play_well()
   expect app.has_passed()
   app.proceed()
@@ -50,7 +50,7 @@ fn App.bring_home(edit self, count: Size) {
 
 test "it takes three balls home to pass, however many are left behind" {
   (balls_home, next_level) = each((0, 3), (1, 3), (2, 3), (3, 4), (4, 4), (5, 4))
-  var app = App { ..App.new(1), level: 3 }
+  var app = App.new(1, open_to(3))
   app.bring_home(balls_home)
   expect app.book.records(3).balls_home == balls_home and app.has_passed() == (next_level == 4)
   expect cards.verdict(app).starts_with("She needs 3") == (next_level == 3)
@@ -137,9 +137,21 @@ pub fn end_with(edit app: App, balls_home: Size, juggle: Size, ticks: Size) {
   expect app.phase == :results
 }
 
-test "getting every ball home on the very last tick sets a time" {
-  var app = App { ..App.new(1), level: 2, phase: :playing }
+test "a level's records build up, as far as every ball home on the very last tick" {
+  var app = App.new(1, Book.empty().including(1, scores(3, 17, 161)))
+  expect app.level == 2 and app.outing.collection.size == 4
+  app.proceed()
+  end_with(edit app, 2, juggle: 6, ticks: 3600)
+  expect app.book.records(2) == scores(2, 6, none) and not app.book.is_open(3)
+
+  app.proceed()
+  app.proceed()
+  end_with(edit app, 3, juggle: 5, ticks: 3600)
+  expect app.book.records(2) == scores(3, 6, none) and app.book.is_open(3)
+
+  app.try_again()
   app.outing = outing.down_to_the_wire()
-  while app.phase == :playing { app.tick() }
+  app.sit_it_out()
   expect app.outing.ticks_left == 0 and app.book.records(2) == scores(4, 6, 900)
+  expect app.book.records(1) == scores(3, 17, 161)
 }

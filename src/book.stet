@@ -1,5 +1,5 @@
 // The record book: the best that has been done at each level.
-import ./level { Level }
+import ./level { Level, balls_to_pass }
 import ./pace { ticks_per_second }
 
 pub type Seconds = Decimal(1) where it >= 0
@@ -79,6 +79,25 @@ pub fn Book.empty() -> Book {
 }
 
 pub fn Book.records(self, at: Level) -> Scores { @levels[at - 1] }
+
+pub fn Book.is_open(self, at: Level) -> Bool {
+  claim result == (at == 1 or @records(at - 1).balls_home >= 3)
+
+  at == 1 or @records(at - 1).balls_home >= balls_to_pass
+}
+
+pub fn Book.highest_open(self) -> Level {
+  claim @is_open(result)
+  claim every at: Level {
+    if @is_open(at) { at <= result }
+  }
+
+  for at in reverse 2..=level.hardest {
+    if @is_open(at) { return at }
+  }
+
+  1
+}
 
 // Returns the book after an outing at this level.
 pub fn Book.including(self, played: Level, scored: Scores) -> Book {

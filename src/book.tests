@@ -26,3 +26,18 @@ test "any time beats no time, and an outing that scores nothing beats nothing" {
   expect scores(0, 0, 1500).beats(unplayed) == Beaten { time: true }
   expect unplayed.beats(unplayed) == Beaten {}
 }
+
+// A book in which the levels before this one have just been passed.
+pub fn open_to(highest: Level) -> Book {
+  var book = Book.empty()
+  for passed in 1..highest { book = book.including(passed, scores(3, 1, none)) }
+  book
+}
+
+test "a level opens once the one before has three balls home" {
+  (played, balls_home) = (each(1..=5), each(2, 3, 4))
+  book = open_to(played).including(played, scores(balls_home, 99, none))
+  highest = if balls_home >= 3 { played + 1 } else { played }
+  expect book.highest_open() == highest
+  for at in 1..=6 { expect book.is_open(at) == (at <= highest) }
+}

@@ -1,10 +1,10 @@
 // What the cards before and after an outing say.
 import extra/term_ui as ui
 import extra/tui { Run, Style }
-import ./app { App, balls_to_pass }
+import ./app { App }
 import ./ball { Ball }
 import ./book { Seconds }
-import ./level
+import ./level { balls_to_pass }
 import ./status
 
 table character(ball: Ball) -> Str {

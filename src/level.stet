@@ -10,6 +10,9 @@ import ./rival { Breed }
 pub const hardest = 6
 pub type Level = Int where 1 <= it <= hardest
 
+// An outing is a success if at least this many balls get home.
+pub const balls_to_pass = 3
+
 pub fn ball_count(level: Level) -> Size { level + 2 }
 
 pub fn seconds(level: Level) -> Size { 60 + 15 * level }

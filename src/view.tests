@@ -302,6 +302,7 @@ test "the results show the level's records, and say which are new" {
   end_with(edit game.state, 2, juggle: 0, ticks: 3000)
   expect game.card().has("Time no time record 16.0 seconds") and not game.screen().contains("New")
   expect game.state.book == Book.empty().including(1, scores(3, 20, 160))
+  expect game.state.book.is_open(2)
 }
 
 test "a pause doesn't count toward the time" {
