@@ -5,20 +5,21 @@ import ./ground { Heading }
 import ./level { Draw, Level, balls_to_pass }
 import ./outing { Outing, Score }
 
-pub type Phase = briefing | playing | paused | results
+pub type Phase = briefing | picking | playing | paused | results
 
 pub type App {
   pub readonly phase: Phase = :briefing,
   pub readonly level: Level,
   pub readonly outing: Outing,
   pub readonly book: Book,
+  pub readonly mark: Level = 1,             // The level that's marked in the book.
   pub readonly beaten: Beaten = Beaten {},  // By the last outing to end.
   draw: Draw,
   rng: random.Rng,
 }
   claim @outing.collection.size >= 3
   // A locked level can't be played.
-  claim @book.is_open(@level)
+  claim @book.is_open(@level) and @book.is_open(@mark)
   claim @outing.ticks_left <= level.ticks(@level)
   // The results are only shown for an outing that has ended, and its level's records include it.
   claim if @phase == :results {
@@ -130,12 +131,17 @@ pub fn App.has_passed(self) -> Bool {
   @outing.score().balls_home >= balls_to_pass
 }
 
-// Starts or resumes the outing, or sets up the next one if it's over.
+// Starts or resumes the outing, or sets up the one that was picked, or the next if it's over.
 pub fn App.proceed(edit self) {
-  claim if old @phase == :results {
+  claim if old @phase is :picking | :results {
     @is_at_start() and @outing.score() == Score {}
   } else {
     identical(self, App { ..old self, phase: :playing })
+  }
+
+  // Picking a level keeps the park on show, and those to come.
+  claim if old @phase == :picking {
+    @level == old @mark and identical(@draw, old @draw) and identical(@rng, old @rng)
   }
 
   // She goes up one level for bringing three or more balls home.
@@ -145,6 +151,10 @@ pub fn App.proceed(edit self) {
 
   match @phase {
     :briefing | :playing | :paused => @phase = :playing
+    :picking => {
+      @level = @mark
+      @brief()
+    }
     :results => {
       if @has_passed() and @level < level.hardest { @level += 1 }
       @draw = Draw.random(edit @rng)
@@ -158,6 +168,28 @@ pub fn App.try_again(edit self) {
   claim if old @phase is :paused | :results { @is_at_start() } else { identical(self, old self) }
 
   if @phase is :paused | :results { @brief() }
+}
+
+// Opens the book from a briefing.
+pub fn App.open_book(edit self) {
+  claim identical(
+    self,
+    if old @phase == :briefing {
+      App { ..old self, phase: :picking, mark: @level }
+    } else {
+      old self
+    },
+  )
+
+  if @phase == :briefing { (@phase, @mark) = (:picking, @level) }
+}
+
+// The book lists level 1 at the top.
+pub fn App.move_mark(edit self, heading: Heading) {
+  claim identical(self, App { ..old self, mark: @mark })
+
+  if heading == :north { @mark = @book.open_before(@mark) }
+  if heading == :south { @mark = @book.open_after(@mark) }
 }
 
 fn App.brief(edit self) {

@@ -99,6 +99,34 @@ pub fn Book.highest_open(self) -> Level {
   1
 }
 
+// Returns the nearest open level before this one, or this one if there's none.
+pub fn Book.open_before(self, from: Level) -> Level {
+  claim if from == 1 { result == 1 } else { result < from and @is_open(result) }
+  claim every at: Level {
+    if result < at < from { not @is_open(at) }
+  }
+
+  for at in reverse 2..from {
+    if @is_open(at) { return at }
+  }
+
+  1
+}
+
+// Returns the nearest open level after this one, or this one if there's none.
+pub fn Book.open_after(self, from: Level) -> Level {
+  claim result == from or (result > from and @is_open(result))
+  claim every at: Level {
+    if at > from and @is_open(at) { from < result <= at }
+  }
+
+  for at in from + 1..=level.hardest {
+    if @is_open(at) { return at }
+  }
+
+  from
+}
+
 // Returns the book after an outing at this level.
 pub fn Book.including(self, played: Level, scored: Scores) -> Book {
   claim result.records(played).is_best_of(@records(played), scored)

@@ -41,3 +41,8 @@ test "a level opens once the one before has three balls home" {
   expect book.highest_open() == highest
   for at in 1..=6 { expect book.is_open(at) == (at <= highest) }
 }
+
+test "the mark steps over a locked level, if a book has one between two that are open" {
+  book = Book.empty().including(3, scores(3, 0, none))
+  expect book.highest_open() == 4 and book.open_before(4) == 1 and book.open_after(1) == 4
+}

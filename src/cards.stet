@@ -4,7 +4,7 @@ import extra/tui { Run, Style }
 import ./app { App }
 import ./ball { Ball }
 import ./book { Seconds }
-import ./level { balls_to_pass }
+import ./level { Level, balls_to_pass }
 import ./status
 
 table character(ball: Ball) -> Str {
@@ -32,6 +32,30 @@ pub fn briefing(app: App) {
       })
     }
   )
+}
+
+pub fn record_book(app: App) {
+  ui.column(() => {
+    ui.label(book_row("", "Balls home", "Longest juggle", "Quickest time"), Style { dim: true })
+    for at in 1..=level.hardest { book_entry(app, at) }
+  })
+}
+
+fn book_entry(app: App, at: Level) {
+  (records, is_marked) = (app.book.records(at), at == app.mark)
+  name = "{if is_marked { ">" } else { " " }} Level {at}"
+  if not app.book.is_open(at) {
+    return ui.label(book_row(name, "locked", "", ""), Style { dim: true })
+  }
+
+  ui.label(
+    book_row(name, "{records.balls_home}", "{records.longest_juggle}", time_text(records.time)),
+    Style { bold: is_marked, reverse: is_marked },
+  )
+}
+
+fn book_row(name: Str, balls_home: Str, longest_juggle: Str, time: Str) -> Text {
+  name.pad_end(13) + balls_home.pad_end(14) + longest_juggle.pad_end(18) + time.pad_end(15)
 }
 
 pub fn verdict(app: App) -> Text {

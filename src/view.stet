@@ -40,8 +40,13 @@ pub fn show(edit app: App) {
     show_outing(app.outing, min(columns, scene.columns))
     match app.phase {
       :playing => play(edit app)
-      :briefing =>
-        card(edit app, "Room for Two Balls: level {app.level}", "Enter start", cards.briefing)
+      :briefing => card(
+        edit app,
+        "Room for Two Balls: level {app.level}",
+        "Enter start   B record book",
+        cards.briefing,
+      )
+      :picking => pick_level(edit app)
       :paused => card(edit app, "Paused", "Enter carry on   R try again", _ => {})
       :results =>
         card(edit app, "Home time", "Enter go out again   R try this park again", cards.results)
@@ -67,11 +72,17 @@ fn card(edit app: App, title: Str, keys: Str, contents: fn(App)) {
     contents(app)
     if ui.is_pressed(:enter) { app.proceed() }
     if ui.is_pressed(:char('R')) or ui.is_pressed(:char('r')) { app.try_again() }
+    if ui.is_pressed(:char('B')) or ui.is_pressed(:char('b')) { app.open_book() }
     offer_to_leave()
 
     // `ui.key_help` would show a small l, which looks like a 1.
     ui.label("{keys}   L quit", Style { dim: true })
   })
+}
+
+fn pick_level(edit app: App) {
+  card(edit app, "Record book", "Up/Down or W/S choose   Enter pick this level", cards.record_book)
+  on_running_key(heading => app.move_mark(heading))
 }
 
 fn show_outing(outing: Outing, columns: Size) {
@@ -96,11 +107,14 @@ fn play(edit app: App) {
   if ui.every("tick", 1s / ticks_per_second) { app.tick() }
   if ui.is_pressed(:char(' ')) or ui.is_pressed(:char('5')) { app.sit() }
   if ui.is_pressed(:escape) { app.pause() }
+  on_running_key(heading => app.steer(heading))
+}
 
+fn on_running_key(handle: fn(Heading)) {
   ui.intercept_keys(event => {
     :key(key, :plain | :shift) = event else return false
     lower: Key = if key is :char(letter) { :char(letter.lower_ascii()) } else { key }
-    app.steer(heading_for(lower) else return false)
+    handle(heading_for(lower) else return false)
     true
   })
 }

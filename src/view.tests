@@ -1,6 +1,6 @@
 // A Session runs the view with no terminal.
 import ./app { Phase, end_with }
-import ./book { Book, scores }
+import ./book { Book, open_to, scores }
 import ./player
 
 type Game { state: App, session: ui.Session }
@@ -31,8 +31,8 @@ fn Game.card(edit self) -> List<Text> {
   })
 }
 
-fn new_game() -> Game {
-  Game { state: App.new(1), session: ui.Session.new((80, 24)) }
+fn new_game(seed: u64 = 1, book: Book = Book.empty()) -> Game {
+  Game { state: App.new(seed, book), session: ui.Session.new((80, 24)) }
 }
 
 // Starts the first outing, and presses these keys.
@@ -166,7 +166,10 @@ test "L does nothing while she plays, and quits from a window that's too small" 
 // Returns a game with this on the screen.
 fn showing(phase: Phase, has_room: Bool) -> Game {
   var game = new_game()
-  if phase != :briefing { game.press("\ra") }
+  if phase != :briefing {
+    game.press(if phase == :picking { "b" } else { "\ra" })
+  }
+
   if phase == :paused { game.state.pause() }
   while phase == :results and game.state.phase == :playing { game.state.tick() }
   if not has_room { game.session.resize((70, 20)) }
@@ -175,7 +178,7 @@ fn showing(phase: Phase, has_room: Bool) -> Game {
 }
 
 test "every card and the notice name L as the way to quit" {
-  phase = each(Phase.briefing, Phase.paused, Phase.results)
+  phase = each(Phase.briefing, Phase.picking, Phase.paused, Phase.results)
   var roomy = showing(phase, has_room: true), cramped = showing(phase, has_room: false)
   expect roomy.screen().contains("L quit") and roomy.screen().count("quit") == 1
   expect cramped.screen().words().list().join(" ").ends_with("or press L to quit.")
@@ -323,4 +326,87 @@ test "a pause doesn't count toward the time" {
   }
 
   expect game.state.book.records(1).time == book.time_of(ticks)
+}
+
+test "an empty book has level 1 marked and the rest locked, whatever Down, Esc and R do" {
+  var game = new_game()
+  game.press("b")
+  expect game.card().filter(line => line.contains("Level"))
+    == ["> Level 1 0 0 no time"] + List.filled_by(5, at => "Level {at + 2} locked")
+
+  before = game.screen()
+  for key in ["\x1b[B", "\x1b", "r"] {
+    game.press(key)
+    expect game.screen() == before
+  }
+
+  game.press("l")
+  expect game.session.has_quit()
+}
+
+test "B opens the book from a briefing, and does nothing anywhere else" {
+  (phase, has_room) = (each(Phase.all), each(true, false))
+  var game = showing(phase, has_room)
+  (before, phase_before) = (game.screen(), game.state.phase)
+  is_offered = has_room and phase == :briefing
+  expect before.contains("   B record book") == is_offered
+
+  game.press(each("b", "B"))
+  if is_offered {
+    expect game.screen().contains("Record book")
+  } else {
+    expect game.state.phase == phase_before and game.screen() == before
+  }
+}
+
+fn Game.marked(edit self) -> List<Text> {
+  @card().filter(line => line.starts_with(">")).map(line => line.first_bytes(9))
+}
+
+test "the keys that run north and south move the mark among the open levels, without wrapping" {
+  (north, south) =
+    each(("\x1b[A", "\x1b[B"), ("w", "s"), ("W", "S"), ("w", "x"), ("W", "X"), ("8", "2"))
+  highest = each(3, 6)
+  var game = new_game(book: open_to(highest))
+  game.press("b" + south + "qezcad 5")
+  expect game.marked() == ["> Level {highest}"]
+  for presses in 1..=highest {
+    game.press(north)
+    expect game.marked() == ["> Level {max(highest - presses, 1)}"]
+  }
+
+  game.press(south + "\r")
+  expect game.screen().contains("level 2")
+  game.press("b")
+  expect game.marked() == ["> Level 2"]
+}
+
+test "picking a level keeps the park, and a seed's next park follows as ever" {
+  var game = new_game(7, open_to(4)), plain = new_game(7)
+  expect game.screen().contains("level 4")
+  game.press("b\x1b[B\x1b[A\x1b[A\r")
+  expect game.screen().contains("level 2")
+    and game.screen().contains("4 balls, 1 rival, 90 seconds")
+  expect game.state.outing.park.obstacles == plain.state.outing.park.obstacles
+
+  game.press("\r")
+  end_with(edit game.state, 3, juggle: 0, ticks: 3600)
+  game.press("\r")
+  plain.press("\r")
+  end_with(edit plain.state, 0, juggle: 0, ticks: 3000)
+  plain.press("\r")
+  expect game.screen().contains("level 3")
+  expect game.state.outing.park.obstacles == plain.state.outing.park.obstacles
+}
+
+test "every card fits 80 by 24, even with the widest records" {
+  var game = new_game(book: open_to(6).including(6, scores(7, 5999, none)))
+  expect game.card().last() == "Enter start B record book L quit"
+  game.press("\r")
+  end_with(edit game.state, 8, juggle: 6000, ticks: 6000)
+  expect game.card().has("Time 150.0 seconds record 150.0 seconds New record")
+  expect game.card().last() == "Enter go out again R try this park again L quit"
+  game.press("rb")
+  expect game.card().has("> Level 6 8 6000 150.0 seconds")
+  expect game.card().last() == "Up/Down or W/S choose Enter pick this level L quit"
 }
