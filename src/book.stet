@@ -1,4 +1,5 @@
 // The record book: the best that has been done at each level.
+import json { Json }
 import ./level { Level, balls_to_pass }
 import ./pace { ticks_per_second }
 
@@ -69,6 +70,7 @@ pub fn Scores.beats(self, records: Scores) -> Beaten {
 }
 
 pub type Book { levels: [Scores; level.hardest] }
+pub Book is Json { is_saved = true }
 
 pub fn Book.empty() -> Book {
   claim every at: Level {
@@ -136,5 +138,16 @@ pub fn Book.including(self, played: Level, scored: Scores) -> Book {
 
   var book = self
   book.levels[played - 1] = best_of(@records(played), scored)
+  book
+}
+
+// Returns the better of each record in the two books.
+pub fn Book.merged(self, other: Book) -> Book {
+  claim every at: Level {
+    result.records(at).is_best_of(@records(at), other.records(at))
+  }
+
+  var book = self
+  for at in 0..level.hardest { book.levels[at] = best_of(@levels[at], other.levels[at]) }
   book
 }

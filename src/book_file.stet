@@ -1,0 +1,68 @@
+// Keeps the record book in a file, which several games may share.
+import io
+import json
+import settings
+import ./book { Book }
+
+// A book takes under a kilobyte, so a larger file than this isn't one, and needn't be read.
+const max_bytes = 65_536
+
+// The screen is frozen while a save waits its turn, so a game that was stopped in the middle of its
+// own save mustn't hold up the others for long.
+const max_wait = 2s
+
+pub type NotABook { path: Text }
+
+pub NotABook is Shown {
+  fn text(self) -> LogLine { "{@path}: it's cut short, or isn't a record book" }
+}
+
+// `found` is what the file held beforehand, or an empty book if that isn't known.
+pub data Save { found: Book, has_succeeded: Bool }
+
+fn folder() -> Path? {
+  settings.path("XDG_STATE_HOME/room-for-two-balls")
+    else settings.path("HOME/.local/state/room-for-two-balls")
+}
+
+// Fails, with a message that names the file, if it's there but can't be read as a book.
+pub fn load() -> Book {
+  claim never uses files except [files.read]
+
+  place = folder() else return Book.empty()
+  contents = io.read("{place}/book", max_bytes) catch io.Error {
+    reason: :missing | :not_folder,
+    ..,
+  } {
+    return Book.empty()
+  }
+
+  decode(contents, "{place}/book")
+}
+
+fn decode(contents: [u8], path: Path) -> Book {
+  json.decode_saved<Book>(contents) catch _ { fail NotABook { path: path.display() } }
+}
+
+// Adds these records to the file's, wherever they're better.
+pub fn save(ours: Book) -> Save {
+  var found: Book? = none
+
+  // An outing that has ended counts, even if a signal has just told the game to stop.
+  has_succeeded = as_cleanup(() => {
+    place = folder() else return false
+    io.make_folders(place)
+    io.update("{place}/book", max_bytes, max_wait, contents => {
+      theirs = if contents is some(saved) { decode(saved, "{place}/book") } else { Book.empty() }
+      found = theirs
+      json.encode(theirs.merged(ours)).into_bytes()
+    })
+
+    true
+  }) catch _ {
+    false
+  }
+
+  // A file that couldn't be locked, as on a full or read-only disk, may still have better records.
+  Save { found: found else (load() catch _ { Book.empty() }), has_succeeded }
+}

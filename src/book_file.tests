@@ -1,0 +1,122 @@
+import sim
+import system { FakeDisk, FakeEnv, FakeLog }
+import tasks
+import ./book { open_to, scores }
+
+pub const path = "/state/room-for-two-balls/book"
+
+// An environment that keeps the book at `path`.
+pub fn environment() -> FakeEnv {
+  FakeEnv { vars: Map.of_pairs([("XDG_STATE_HOME", "/state")]) }
+}
+
+with Env = environment(), Log = FakeLog.new(), Fs, Disk, FileInfo, FileControl = FakeDisk.new()
+
+pub fn at_level_1(balls_home: Size, juggle: Size, tenths: Size?) -> Book {
+  Book.empty().including(1, scores(balls_home, juggle, tenths))
+}
+
+test "no file is an empty book, and looking makes nothing" {
+  expect load() == Book.empty() and Fs.files.is_empty() and not Fs.is_folder("/state")
+}
+
+test "any book reads back as it was saved" (book: Book) {
+  expect save(book) == Save { found: Book.empty(), has_succeeded: true }
+  expect load() == book
+}
+
+test "a file that the first release with a book wrote still opens" {
+  unplayed = `,{"balls_home":0,"longest_juggle":0}`.repeat(5)
+  Fs.write_file(
+    path,
+    `{"levels":[{"balls_home":3,"longest_juggle":17,"time":16.1}` + unplayed + "]}",
+  )
+  expect load() == at_level_1(3, 17, 161)
+}
+
+test "the book is under XDG_STATE_HOME, or else under HOME" {
+  (state, expected) = each(
+    (some("/state"), path),
+    (some(""), "/rex/.local/state/room-for-two-balls/book"),
+    (none, "/rex/.local/state/room-for-two-balls/book"),
+  )
+  Env.vars = Map.of_pairs([("HOME", "/rex")])
+  if state is some(value) { Env.vars["XDG_STATE_HOME"] = value }
+  expect save(open_to(3)).has_succeeded and Fs.files.keys() == [expected] and load() == open_to(3)
+}
+
+test "with nowhere to keep it, the book starts empty and can't be saved" {
+  if each(true, false) {
+    Env.vars = Map()
+  } else {
+    Fs.write_file(each("/state", "/state/room-for-two-balls"), "not a folder")
+  }
+
+  before = copy Fs.files
+  expect load() == Book.empty() and not save(open_to(3)).has_succeeded and Fs.files == before
+}
+
+fn expect_refused(contents: [u8]) {
+  Fs.write_file(path, contents)
+  problem = {
+    _ = load()
+    ""
+  } catch e {
+    "{e}"
+  }
+
+  expect problem.contains(path)
+  expect save(open_to(2)) == Save { found: Book.empty(), has_succeeded: false }
+  expect Fs.files[path] == contents
+}
+
+test "a book that's cut short anywhere is refused, and never overwritten" {
+  whole = json.encode(at_level_1(3, 17, 161))
+  for size in 0..whole.size { expect_refused(whole.bytes[..size]) }
+}
+
+test "a file that isn't a book is refused, and never overwritten" {
+  whole = json.encode(at_level_1(3, 17, 161))
+  for contents in ["woof", "\{}", `{"levels":[]}`, "null", whole + "woof", "woof".repeat(20_000)] {
+    expect_refused(contents)
+  }
+
+  for (part, damage) in [(":17", ":-17"), ("16.1", "-16.1"), ("16.1", "16.15"), ("time", "tail")] {
+    expect_refused(whole.replace(part, damage))
+  }
+}
+
+test "a file that can't be read is refused, and never overwritten" {
+  Fs.denied = [path]
+  expect_refused(json.encode(open_to(3)))
+}
+
+test "a save keeps the better of each record, and says what it found" {
+  expect save(at_level_1(3, 25, 200)).has_succeeded
+  expect save(at_level_1(3, 20, 150)) == Save { found: at_level_1(3, 25, 200), has_succeeded: true }
+  expect load() == at_level_1(3, 25, 150)
+}
+
+test "a save that fails at any step still says what the file held before it" {
+  (before, after) = (at_level_1(3, 25, 200), at_level_1(3, 25, 150))
+  expect save(before).has_succeeded
+  Fs.failing_changes = [each(0..12)]
+  attempt = save(at_level_1(3, 20, 150))
+  expect attempt.found == before
+  expect load() == after or (load() == before and not attempt.has_succeeded)
+}
+
+test "a power cut at any step of a save leaves the old book or the new" {
+  (before, after) = (at_level_1(3, 25, 200), at_level_1(3, 25, 150))
+  expect save(before).has_succeeded
+  Disk.power_loss_after = each(0..12)
+  attempt = save(at_level_1(3, 20, 150))
+  Disk.restart(each(0..10))
+  expect load() == after or (load() == before and not attempt.has_succeeded)
+}
+
+test "when three games save at once, every record is kept" {
+  books = [at_level_1(3, 25, 200), at_level_1(2, 30, none), at_level_1(3, 20, 150)]
+  saves = simulate(only: [], () => tasks.map_index(3, at => save(books[at])))
+  expect saves.all(attempt => attempt.has_succeeded) and load() == at_level_1(3, 30, 150)
+}
