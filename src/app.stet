@@ -1,6 +1,7 @@
 // A session of outings, one after another. This module knows nothing about the screen.
 import random
 import ./book { Beaten, Book, Scores }
+import ./book_file
 import ./ground { Heading }
 import ./level { Draw, Level, balls_to_pass }
 import ./outing { Outing, Score }
@@ -14,6 +15,7 @@ pub type App {
   pub readonly book: Book,
   pub readonly mark: Level = 1,             // The level that's marked in the book.
   pub readonly beaten: Beaten = Beaten {},  // By the last outing to end.
+  pub readonly is_saved: Bool = true,
   draw: Draw,
   rng: random.Rng,
 }
@@ -82,19 +84,31 @@ pub fn App.tick(edit self) {
       and ((old @outing).is_over() or @outing.ticks_left == old @outing.ticks_left - 1)
   }
 
-  // A record changes only to what an outing at that level has just ended with.
+  // An outing is saved as it ends, before its results are shown. The book then has the best of what
+  // it had, what the file had and what the outing scored, and only that last can be a new record.
   claim if old @phase == :playing and @phase == :results {
-    @book == (old @book).including(@level, @scored())
-      and @beaten == @scored().beats((old @book).records(@level))
+    any book_file.save(ours) returned save {
+      ours == (old @book).including(@level, @scored())
+        and @book == (old @book).merged(save.found).including(@level, @scored())
+        and @beaten == @scored().beats((old @book).merged(save.found).records(@level))
+        and @is_saved == save.has_succeeded
+    }
   }
+
+  // Nothing else is ever saved.
+  claim book_file.save.calls.size
+    == if old @phase == :playing and @phase == :results { 1 } else { 0 }
 
   if @phase != :playing { return }
   @outing.tick()
   if not @outing.is_over() { return }
 
   scored = @scored()
-  @beaten = scored.beats(@book.records(@level))
-  @book = @book.including(@level, scored)
+  save = book_file.save(@book.including(@level, scored))
+  known = @book.merged(save.found)
+  @beaten = scored.beats(known.records(@level))
+  @book = known.including(@level, scored)
+  @is_saved = save.has_succeeded
   @phase = :results
 }
 

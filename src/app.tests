@@ -1,10 +1,14 @@
+import system { FakeDisk, FakeLog }
 import ./ball { Ball }
 import ./book { open_to, scores }
+import ./book_file { environment }
 import ./cards
 import ./ground { Spot }
 import ./outing { Setup }
 import ./park { Park, home }
 import ./player
+
+with Env = environment(), Log = FakeLog.new(), Fs, Disk, FileInfo, FileControl = FakeDisk.new()
 
 fn App.play_well(edit self) {
   @proceed()

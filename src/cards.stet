@@ -85,6 +85,8 @@ pub fn results(app: App) {
     )
     score_line("Time", time_text(scored.time), time_text(records.time), beaten.time)
   })
+
+  if not app.is_saved { ui.label("Couldn't save the book", Style { bold: true }) }
 }
 
 fn time_text(time: Seconds?) -> Text { "{(time else return "no time").text()} seconds" }

@@ -7,6 +7,7 @@ import screen_io { ScreenIo }
 import terminal
 import extra/term_ui as ui
 import ./app { App }
+import ./book_file
 import ./view
 
 // Bring three or more balls home with a mouth that holds two.
@@ -33,7 +34,8 @@ fn run_on_screen(edit app: App) -> ui.Ending {
 
 fn main() -> u8 {
   options = cli.read<Options>("room-for-two-balls") catch e { return cli.report(e) }
-  var app = App.new(options.seed else Random.bytes(8).load_le64(0))
+  book = book_file.load() catch e { return io.report(1, "room-for-two-balls: {e}") }
+  var app = App.new(options.seed else Random.bytes(8).load_le64(0), book)
   ending = run_on_screen(edit app) catch e {
     return io.report(1, "room-for-two-balls: can't use the terminal: {e}")
   }

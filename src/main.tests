@@ -1,11 +1,14 @@
 // These tests run the real main on a fake terminal. Time is simulated, so waiting takes no time.
 import clock { FakeRandom }
 import sockets { FakeSignals }
-import system { FakeEnv, FakeLog, FakeStdin, FakeStdout }
+import system { FakeDisk, FakeLog, FakeStdin, FakeStdout }
 import unix { FakeTerminal }
 import extra/tui
+import ./book { open_to }
+import ./book_file { environment, path }
 
-with Env = FakeEnv.new(),
+with Env = environment(),
+  Fs, Disk, FileInfo, FileControl = FakeDisk.new(),
   Log = FakeLog.new(),
   Random = FakeRandom.new(),
   Signals = FakeSignals.new(),
@@ -91,4 +94,20 @@ test "with no seed, the park is new each time" {
 test "a seed that isn't a number is refused" {
   Env.arguments = ["--seed", "rex"]
   expect main() == 2 and Stdout.out.is_empty()
+}
+
+test "a file that isn't a book is named and left as it is, and the game doesn't start" {
+  expect book_file.save(open_to(3)).has_succeeded
+  whole = copy Fs.files[path]
+  contents = each(copy "woof".bytes, [], copy whole[..whole.size / 2])
+  Fs.write_file(path, contents)
+  expect main() == 1 and Log.lines.any(line => line.contains(path))
+  expect Fs.files[path] == contents and Stdout.out.is_empty()
+}
+
+test "looking at an empty book and quitting makes no file" {
+  run_as_written()
+  Stdin.after(1s, "b\x1b[B")
+  Stdin.after(2s, "l")
+  expect main() == 0 and Stdout.out.contains("locked") and Fs.files.is_empty()
 }

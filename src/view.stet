@@ -29,7 +29,7 @@ table heading_for(key: Key) -> Heading? {
 
 // This runs again after every key or timer, so it changes the state only inside a handler.
 pub fn show(edit app: App) {
-  // Nothing is saved, so no key but L may end the game. Ctrl-C is left to the library.
+  // Quitting abandons the outing, so no key but L may do it. Ctrl-C is left to the library.
   claim before ui.quit() {
     last ui.is_pressed(key, _, _) returned true and key is :char('l') | :char('L')
   }

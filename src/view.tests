@@ -1,7 +1,12 @@
 // A Session runs the view with no terminal.
+import io
+import system { FakeDisk, FakeLog }
 import ./app { Phase, end_with }
 import ./book { Book, open_to, scores }
+import ./book_file { at_level_1, environment, path }
 import ./player
+
+with Env = environment(), Log = FakeLog.new(), Fs, Disk, FileInfo, FileControl = FakeDisk.new()
 
 type Game { state: App, session: ui.Session }
 
@@ -263,7 +268,7 @@ test "R does nothing while she runs, and after a pause it goes back to the start
   expect again.retriever == start.retriever and again.mouth.held.is_empty()
   expect again.loose == start.loose and again.ticks_left == 75 * 40
   expect again.rivals.map(rival => rival.spot) == start.rivals.map(rival => rival.spot)
-  expect game.state.book == Book.empty()
+  expect game.state.book == Book.empty() and Fs.files.is_empty()
 }
 
 test "R works on the Paused card and the results, and nowhere else" {
@@ -409,4 +414,48 @@ test "every card fits 80 by 24, even with the widest records" {
   game.press("rb")
   expect game.card().has("> Level 6 8 6000 150.0 seconds")
   expect game.card().last() == "Up/Down or W/S choose Enter pick this level L quit"
+}
+
+// Starts a game from the file, and plays level 1.
+fn playing_level_1() -> Game {
+  var game = new_game(book: book_file.load())
+  game.press("bwwwww\r\r")
+  expect game.state.level == 1 and game.state.phase == :playing
+  game
+}
+
+test "a game takes in another's records before it judges what's new" {
+  expect book_file.save(at_level_1(3, 17, 161)).has_succeeded
+  var first = playing_level_1(), second = playing_level_1()
+  end_with(edit first.state, 3, juggle: 25, ticks: 800)
+  end_with(edit second.state, 3, juggle: 20, ticks: 600)
+  expect second.card().has("Longest juggle 20 record 25")
+  expect second.card().has("Balls home 3 of 3 record 3")
+  expect second.card().has("Time 15.0 seconds record 15.0 seconds New record")
+  expect book_file.load() == at_level_1(3, 25, 150)
+}
+
+test "a file that's spoiled during an outing is left alone, and the next save has every record" {
+  expect book_file.save(open_to(3)).has_succeeded
+  var game = playing_level_1()
+  Fs.write_file(path, "woof")
+  end_with(edit game.state, 3, juggle: 17, ticks: 641)
+  expect game.card().has("Couldn't save the book") and Fs.files[path] == "woof".bytes
+  expect game.card().has("Longest juggle 17 record 17 New record")
+
+  if each(true, false) { io.remove(path) } else { io.remove_tree("/state") }
+  game.press("\r\r")
+  end_with(edit game.state, 2, juggle: 6, ticks: 3600)
+  expect not game.screen().contains("Couldn't")
+  expect book_file.load()
+    == open_to(3).including(1, scores(3, 17, 161)).including(2, scores(3, 6, none))
+}
+
+test "with neither variable set, the results say so, and play goes on with the records" {
+  Env.vars = Map()
+  var game = playing_level_1()
+  end_with(edit game.state, 3, juggle: 17, ticks: 641)
+  expect game.card().has("Couldn't save the book") and Fs.files.is_empty()
+  game.press("\rb")
+  expect game.card().has("Level 1 3 17 16.1 seconds") and game.marked() == ["> Level 2"]
 }

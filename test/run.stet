@@ -22,6 +22,9 @@ fn main() {
     output: :terminal,
     rows: 24,
     columns: 80,
+    // The script starts in an empty folder, and this keeps the game away from the player's own
+    // book.
+    settings: [exec.EnvVar { name: "XDG_STATE_HOME", value: "state" }],
     input_permit: exec.any_input(),
   }
 
