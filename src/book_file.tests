@@ -1,7 +1,7 @@
 import sim
 import system { FakeDisk, FakeEnv, FakeLog }
 import tasks
-import ./book { open_to, scores }
+import ./book { open_to, scores, time_of }
 
 pub const path = "/state/room-for-two-balls/book"
 
@@ -119,4 +119,28 @@ test "when three games save at once, every record is kept" {
   books = [at_level_1(3, 25, 200), at_level_1(2, 30, none), at_level_1(3, 20, 150)]
   saves = simulate(only: [], () => tasks.map_index(3, at => save(books[at])))
   expect saves.all(attempt => attempt.has_succeeded) and load() == at_level_1(3, 30, 150)
+}
+
+test "whatever fails while two games save, no saved record gets worse" {
+  before = at_level_1(3, 17, 161).including(2, scores(2, 6, none))
+  expect save(before).has_succeeded
+  saves = simulate(() => tasks.map_index(2, at => {
+    save(if at == 0 { at_level_1(3, 25, 200) } else { at_level_1(3, 9, 150) })
+  }))
+
+  Disk.restart(Sim.below(9))
+  after = load()
+  expect after.records(2) == before.records(2) and after.records(1).balls_home == 3
+  expect after.records(1).longest_juggle == 25
+    or (after.records(1).longest_juggle == 17 and not saves[0].has_succeeded)
+  expect after.records(1).time == time_of(600)
+    or (after.records(1).time == time_of(641) and not saves[1].has_succeeded)
+}
+
+test "a game that's killed while saving leaves the old book or the new, and the next can save" {
+  (before, after) = (at_level_1(3, 25, 200), at_level_1(3, 25, 150))
+  expect save(before).has_succeeded
+  simulate(() => sim.with_crashes(() => { _ = save(at_level_1(3, 20, 150)) }))
+  expect load() == before or load() == after
+  expect save(at_level_1(3, 20, 150)).has_succeeded and load() == after
 }
