@@ -36,7 +36,7 @@ pub type App {
     @book == old @book or (old @phase == :playing and @phase == :results)
   }
   // Nothing but `proceed` changes the level or the park, or draws on the parks to come.
-  claim every method except [proceed] {
+  claim every pub method except [proceed] {
     @level == old @level and identical(@draw, old @draw) and identical(@rng, old @rng)
   }
 
@@ -165,14 +165,10 @@ pub fn App.proceed(edit self) {
 
   match @phase {
     :briefing | :playing | :paused => @phase = :playing
-    :picking => {
-      @level = @mark
-      @brief()
-    }
+    :picking => @brief(@mark)
     :results => {
-      if @has_passed() and @level < level.hardest { @level += 1 }
       @draw = Draw.random(edit @rng)
-      @brief()
+      @brief(if @has_passed() and @level < level.hardest { @level + 1 } else { @level })
     }
   }
 }
@@ -181,7 +177,7 @@ pub fn App.proceed(edit self) {
 pub fn App.try_again(edit self) {
   claim if old @phase is :paused | :results { @is_at_start() } else { identical(self, old self) }
 
-  if @phase is :paused | :results { @brief() }
+  if @phase is :paused | :results { @brief(@level) }
 }
 
 // Opens the book from a briefing.
@@ -206,7 +202,10 @@ pub fn App.move_mark(edit self, heading: Heading) {
   if heading == :south { @mark = @book.open_after(@mark) }
 }
 
-fn App.brief(edit self) {
-  @outing = Outing.new(level.setup(@level, @draw))
+fn App.brief(edit self, at: Level) {
+  proved require @book.is_open(at)
+
+  @level = at
+  @outing = Outing.new(level.setup(at, @draw))
   @phase = :briefing
 }

@@ -46,6 +46,9 @@ fn decode(contents: [u8], path: Path) -> Book {
 
 // Adds these records to the file's, wherever they're better.
 pub fn save(ours: Book) -> Save {
+  // `io.update` takes turns with other games, and replaces the file whole or not at all.
+  claim never uses files except [files.read, io.make_folders, io.update]
+
   var found: Book? = none
 
   // An outing that has ended counts, even if a signal has just told the game to stop.
@@ -53,9 +56,9 @@ pub fn save(ours: Book) -> Save {
     place = folder() else return false
     io.make_folders(place)
     io.update("{place}/book", max_bytes, max_wait, contents => {
-      theirs = if contents is some(saved) { decode(saved, "{place}/book") } else { Book.empty() }
+      (theirs, rewritten) = rewrite(contents, ours, "{place}/book")
       found = theirs
-      json.encode(theirs.merged(ours)).into_bytes()
+      rewritten
     })
 
     true
@@ -65,4 +68,17 @@ pub fn save(ours: Book) -> Save {
 
   // A file that couldn't be locked, as on a full or read-only disk, may still have better records.
   Save { found: found else (load() catch _ { Book.empty() }), has_succeeded }
+}
+
+// Returns the book that's in the file, and what to put in its place.
+fn rewrite(contents: [u8]?, ours: Book, path: Path) -> (Book, List<u8>) {
+  claim if contents is none { succeeds and result.0 == Book.empty() }
+  claim every theirs: Book {
+    if contents is some(saved) and json.spells(saved, theirs) { succeeds and result.0 == theirs }
+  }
+
+  claim if succeeds { json.spells(result.1, result.0.merged(ours)) }
+
+  theirs = if contents is some(saved) { decode(saved, path) } else { Book.empty() }
+  (theirs, json.encode(theirs.merged(ours)).into_bytes())
 }
