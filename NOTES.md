@@ -44,4 +44,5 @@ None.
 - B works only on a briefing, and R only on the Paused and results cards. Either may be small or capital. Neither works on the notice that the window is too small.
 - A game reads the file only as it starts and as an outing ends. It then takes in any better records before it judges what's new, even if it can't save.
 - A variable that's set but empty counts as unset. If something other than a folder is in the way of the book's folder, there's no file: the game starts with an empty book, and can't save.
+- The book has to be a plain file. Its folder may be a link, but a link from the file to somewhere else counts as unreadable.
 - A save waits up to two seconds for another game's to finish, and then counts as failed.

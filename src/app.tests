@@ -159,3 +159,53 @@ test "a level's records build up, as far as every ball home on the very last tic
   expect app.outing.ticks_left == 0 and app.book.records(2) == scores(4, 6, 900)
   expect app.book.records(1) == scores(3, 17, 161)
 }
+
+type Balls = Size where it <= 8
+type Juggle = Size where it <= 3
+type Ticks = Size where 1 <= it <= 12
+type Step = enter | pause | again | open_book | up | down | finish(Balls, Juggle, Ticks) | restart
+type Steps = List<Step> where it.size <= 30
+
+// Every outing that has ended, with the tenths that it took if every ball got home.
+data Ended { level: Level, balls_home: Size, juggle: Size, tenths: Size? }
+
+fn plain_records(history: [Ended], at: Level) -> Scores {
+  here = history.filter(ended => ended.level == at)
+  scores(
+    here.map(ended => ended.balls_home).max() else 0,
+    here.map(ended => ended.juggle).max() else 0,
+    here.filter_map(ended => ended.tenths).min(),
+  )
+}
+
+test "the book and the file agree with a plain list of outings" (steps: Steps) {
+  var app = App.new(1), history = List<Ended>()
+  for step in steps {
+    match step {
+      :enter => app.proceed()
+      :pause => app.pause()
+      :again => app.try_again()
+      :open_book => app.open_book()
+      :up => app.move_mark(:north)
+      :down => app.move_mark(:south)
+      :restart => app = App.new(1, book_file.load())
+      :finish(balls, juggle, ticks) => {
+        while app.phase != :playing { app.proceed() }
+        is_clean = balls >= app.level + 2
+        balls_home = if is_clean { app.level + 2 } else { balls }
+        end_with(
+          edit app,
+          balls_home,
+          juggle,
+          if is_clean { ticks } else { level.ticks(app.level) },
+        )
+        tenths = if is_clean { some(Size((ticks + 3) / 4)) } else { none }
+        history.push(Ended { level: app.level, balls_home, juggle, tenths })
+      }
+    }
+
+    for at in 1..=6 { expect app.book.records(at) == plain_records(history, at) }
+    expect book_file.load() == app.book
+    expect app.level == 1 or plain_records(history, app.level - 1).balls_home >= 3
+  }
+}

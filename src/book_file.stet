@@ -30,14 +30,16 @@ pub fn load() -> Book {
   claim never uses files except [files.read]
 
   place = folder() else return Book.empty()
-  contents = io.read("{place}/book", max_bytes) catch io.Error {
-    reason: :missing | :not_folder,
-    ..,
-  } {
-    return Book.empty()
-  }
+  path: Path = "{place}/book"
+  if not exists(path) { return Book.empty() }
+  decode(io.read(path, max_bytes), path)
+}
 
-  decode(contents, "{place}/book")
+// Fails for anything but a plain file, since reading a named pipe would hang the game.
+fn exists(path: Path) -> Bool {
+  stat = io.stat(path) else return false
+  if stat.kind != :file { fail NotABook { path: path.display() } }
+  true
 }
 
 fn decode(contents: [u8], path: Path) -> Book {
@@ -54,9 +56,10 @@ pub fn save(ours: Book) -> Save {
   // An outing that has ended counts, even if a signal has just told the game to stop.
   has_succeeded = as_cleanup(() => {
     place = folder() else return false
-    io.make_folders(place)
-    io.update("{place}/book", max_bytes, max_wait, contents => {
-      (theirs, rewritten) = rewrite(contents, ours, "{place}/book")
+    path: Path = "{place}/book"
+    if not exists(path) { io.make_folders(place) }
+    io.update(path, max_bytes, max_wait, contents => {
+      (theirs, rewritten) = rewrite(contents, ours, path)
       found = theirs
       rewritten
     })

@@ -1,3 +1,4 @@
+import file_details
 import sim
 import system { FakeDisk, FakeEnv, FakeLog }
 import tasks
@@ -89,6 +90,17 @@ test "a file that isn't a book is refused, and never overwritten" {
 test "a file that can't be read is refused, and never overwritten" {
   Fs.denied = [path]
   expect_refused(json.encode(open_to(3)))
+}
+
+test "a named pipe or a folder in the book's place is refused, without waiting" {
+  io.make_folders("/state/room-for-two-balls")
+  if each(true, false) { file_details.make_pipe(path, 0o600) } else { io.make_folders(path) }
+  expect load() fails NotABook { path }
+  expect not save(open_to(2)).has_succeeded
+}
+
+test "a game that has just been told to stop still saves" {
+  expect tasks.limit_waits(0s, () => save(open_to(2))).has_succeeded and load() == open_to(2)
 }
 
 test "a save keeps the better of each record, and says what it found" {
