@@ -1,7 +1,7 @@
 # Notes
 
 ## Open questions
-None.
+- Where should a barked ball land if the spot 6 east of the thief is in an obstacle, sealed off or past the fence? The ticket makes no exception, but rule 4 outranks it. For now the ball falls short, on the farthest open spot due east, which may be the thief's own.
 
 ## Rules that always hold
 1. Her mouth never holds more than two balls.
@@ -17,6 +17,8 @@ None.
 11. A locked level can't be played.
 12. A file that's unreadable, cut short or not a book is never overwritten.
 13. Running the tests leaves the player's own book alone.
+14. She never barks more than three times in an outing.
+15. A bark doesn't disturb a rival that has no ball, or one that's out of range.
 
 ## Other rules
 - She doesn't ferry balls home two at a time. She keeps her mouthful while any other ball is out, so the others have to be popped onto the owner's blanket. If she is on the blanket at the last whistle, her mouthful counts too.
@@ -33,6 +35,12 @@ None.
 - A rival follows a shortest walk to its ball. It chooses again at every tick, so it turns when a nearer ball stops.
 - A ball that hasn't been touched yet, or that a rival has dropped, counts as stopped.
 - Snatching a ball from a rival is a grab like any other, and the rival then rests.
+- A bark startles every rival that's carrying a ball within 20 spots of her, as the crow flies, whatever is between them. Exactly 20 counts. Each rests where it is, as if she had robbed it.
+- A startled rival's ball lands stopped, 6 spots due east of it, and flies over anything in between. If that isn't open ground, it lands on the farthest open spot short of there. One that lands on the blanket is home at the next tick, before any dog can take it.
+- With several thieves, the terrier's ball lands first, then the poodle's, then the dachshund's, all for one bark.
+- A bark changes nothing about her mouth, her run, the juggle or the clock. With no thief in range, or no barks left, F does nothing and costs nothing.
+- Every outing starts with three barks, also after R. F may be small or capital, and works only while she's playing.
+- "Woof!" shows from a bark until the 40th tick after it, by the outing's own clock, so it outlasts a pause. Another bark starts it again. Only a warning whistle, or the end of the outing, hides it.
 - The owner gives warning whistles with 20 and 10 seconds left.
 - A failed level, and the sixth, repeat in a new park.
 - Shrinking the window below 80 by 24 pauses the outing.
