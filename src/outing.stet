@@ -9,6 +9,12 @@ import ./park { Park, is_on_blanket }
 import ./retriever { Retriever }
 import ./rival { Breed, Rival, is_nearest_stopped }
 
+const barks_per_outing = 3
+
+// In spots: how far a bark carries, and how far east a startled rival's ball flies.
+const bark_range = 20
+const startled_flight = 6
+
 // Where everything starts, and how long it is until the last whistle.
 pub data Setup {
   park: Park,
@@ -31,6 +37,7 @@ pub type Outing {
   pub readonly home: List<Ball> = [],
   pub readonly ticks_left: Size,
   pub readonly juggle: Size = 0,  // The pops since there was last no ball rolling.
+  pub readonly barks_left: Size = barks_per_outing,
   longest_juggle: Size = 0,
   rng: random.Rng,
 }
@@ -107,6 +114,28 @@ pub fn Outing.sit(edit self) {
   claim @has_only_turned_her(old self) and not @retriever.is_running
 
   @retriever.sit()
+}
+
+// Makes every thief in range let go of its ball. If there's none, she saves her bark.
+pub fn Outing.bark(edit self) {
+  if @is_over() or @barks_left == 0 { return }
+  if not @rivals.any(rival => is_thief_in_range(rival, @retriever.spot)) { return }
+  @barks_left -= 1
+  for breed in Breed.all { @startle(breed) }
+}
+
+fn is_thief_in_range(rival: Rival, from: Spot) -> Bool {
+  rival.ball() is not none and from.squared_distance(rival.spot) <= bark_range * bark_range
+}
+
+fn Outing.startle(edit self, breed: Breed) {
+  for edit rival in @rivals {
+    if rival.breed == breed
+        and is_thief_in_range(rival, @retriever.spot)
+        and rival.surrender() is some(ball) {
+      @loose.push(Loose.lying(ball, @park.landing_east_of(rival.spot, startled_flight)))
+    }
+  }
 }
 
 // Returns the balls that she has yet to fetch, whether they're loose or a rival has them.

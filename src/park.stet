@@ -158,6 +158,17 @@ pub fn Park.open_spot_near(self, wanted: Spot) -> Spot {
   best
 }
 
+// Where a ball comes down if it flies this far due east, over anything in its way. If that isn't
+// open ground, it falls short.
+pub fn Park.landing_east_of(self, from: Spot, distance: Size) -> Spot {
+  for flown in reverse 1..=distance {
+    spot = Spot { ..from, x: ground.X.of(from.x + flown) else continue }
+    if @is_open(spot) { return spot }
+  }
+
+  from
+}
+
 // Where these steps lead, or none if one of them is blocked.
 spec fn walk(park: Park, from: Spot, steps: [Heading]) -> Spot? {
   first = steps.first() else return from

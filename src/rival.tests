@@ -203,3 +203,8 @@ test "it gets its ball in time, while another rolls about" {
   expect gets_its_ball(Rival.new(:dachshund, start), lawn, [ball.spot], 0, ticks, edit rng)
     == is_enough
 }
+
+// A rival that's taking a ball to the west end.
+pub fn thief(breed: Breed, ball: Ball, x: ground.X, y: ground.Y) -> Rival {
+  Rival { breed, spot: Spot { x, y }, activity: :carrying(ball, Spot { x: 6, y }) }
+}
