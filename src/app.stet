@@ -75,6 +75,10 @@ pub fn App.sit(edit self) {
   @outing.sit()
 }
 
+pub fn App.bark(edit self) {
+  if @phase == :playing { @outing.bark() }
+}
+
 pub fn App.tick(edit self) {
   // Nothing moves while a card is up, and otherwise the clock runs until the results are shown.
   claim if old @phase != :playing {

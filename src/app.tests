@@ -141,6 +141,20 @@ pub fn end_with(edit app: App, balls_home: Size, juggle: Size, ticks: Size) {
   expect app.phase == :results
 }
 
+pub fn meet_thief(edit app: App) { outing.add_thief(edit app.outing) }
+
+test "spare barks aren't carried over, and an outing with barks counts toward the records" {
+  var app = App.new(1)
+  app.proceed()
+  meet_thief(edit app)
+  app.bark()
+  expect app.outing.barks_left == 2
+  app.play_well()
+  expect app.book.records(1) == app.scored() and app.has_passed() and book_file.load() == app.book
+  if each(true, false) { app.proceed() } else { app.try_again() }
+  expect app.outing.barks_left == 3
+}
+
 test "a level's records build up, as far as every ball home on the very last tick" {
   var app = App.new(1, Book.empty().including(1, scores(3, 17, 161)))
   expect app.level == 2 and app.outing.collection.size == 4

@@ -278,6 +278,12 @@ pub fn sitting_among(x: ground.X, rivals: [Rival], obstacles: [Obstacle] = []) -
   }
 }
 
+// A terrier turns up five spots east of her, with a football of its own.
+pub fn add_thief(edit outing: Outing) {
+  outing.collection.push(:football)
+  outing.rivals.push(thief(:terrier, :football, outing.retriever.spot.x + 5, 18))
+}
+
 fn Outing.add_ball(edit self, loose: Loose) {
   @collection.push(loose.ball)
   @loose.push(loose)

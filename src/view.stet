@@ -9,8 +9,6 @@ import ./pace { ticks_per_second }
 import ./scene
 import ./status
 
-const key_help = "Arrows or WASD run   Q E Z C run diagonally   Space sit   Esc pause"
-
 // The scoreboard needs these columns, and there are two lines above the park and two below.
 const min_columns = 80
 const min_rows = scene.rows + 4
@@ -94,7 +92,7 @@ fn show_outing(outing: Outing, columns: Size) {
       ui.canvas(height: :fixed(1), (edit frame) => status.overview(edit frame, outing))
       ui.canvas(height: :fixed(scene.rows), (edit frame) => scene.draw(edit frame, outing))
       ui.label(status.commentary(outing), Style { bold: true }, :center)
-      ui.label(key_help, Style { dim: true }, :center)
+      ui.label(key_help(outing), Style { dim: true }, :center)
     })
 
     ui.spacer()
@@ -103,9 +101,14 @@ fn show_outing(outing: Outing, columns: Size) {
   ui.spacer()
 }
 
+fn key_help(outing: Outing) -> Text {
+  "Arrows or WASD run   QEZC diagonally   Space sit   F bark ({outing.barks_left} left)   Esc pause"
+}
+
 fn play(edit app: App) {
   if ui.every("tick", 1s / ticks_per_second) { app.tick() }
   if ui.is_pressed(:char(' ')) or ui.is_pressed(:char('5')) { app.sit() }
+  if ui.is_pressed(:char('F')) or ui.is_pressed(:char('f')) { app.bark() }
   if ui.is_pressed(:escape) { app.pause() }
   on_running_key(heading => app.steer(heading))
 }

@@ -1,7 +1,7 @@
 // A Session runs the view with no terminal.
 import io
 import system { FakeDisk, FakeLog }
-import ./app { Phase, end_with }
+import ./app { Phase, end_with, meet_thief }
 import ./book { Book, open_to, scores }
 import ./book_file { at_level_1, environment, path }
 import ./player
@@ -458,4 +458,60 @@ test "with neither variable set, the results say so, and play goes on with the r
   expect game.card().has("Couldn't save the book") and Fs.files.is_empty()
   game.press("\rb")
   expect game.card().has("Level 1 3 17 16.1 seconds") and game.marked() == ["> Level 2"]
+}
+
+fn Game.key_line(edit self) -> Text { @screen().lines()[23].trim() }
+
+test "F barks, small or capital, whether she's running or sitting" {
+  var game = after_pressing(each("d", " "))
+  meet_thief(edit game.state)
+  before = copy game.state.outing
+  game.press(each("f", "F"))
+  expect game.state.outing.loose.size == 4 and game.state.outing.retriever == before.retriever
+  expect game.key_line()
+    == "Arrows or WASD run   QEZC diagonally   Space sit   F bark (2 left)   Esc pause"
+}
+
+test "she has three barks, which only a thief uses up, and R gives them back" {
+  var game = after_pressing("")
+  start = game.screen()
+  game.press("f".repeat(10))
+  expect game.screen() == start and game.key_line().contains("F bark (3 left)")
+
+  for left in [2, 1, 0] {
+    meet_thief(edit game.state)
+    game.press("ff")
+    expect game.key_line().contains("F bark ({left} left)")
+    expect game.state.outing.rivals.all(rival => rival.ball() is none)
+    game.wait(41)
+  }
+
+  meet_thief(edit game.state)
+  (before, screen) = (copy game.state.outing, game.screen())
+  game.press("f")
+  expect game.state.outing.rivals == before.rivals and game.state.outing.loose == before.loose
+  expect game.screen() == screen
+
+  game.press("\x1b")
+  game.press("r")
+  expect game.key_line().contains("F bark (3 left)")
+}
+
+test "F does nothing on a card or the notice, then or afterward" {
+  (phase, has_room) = (each(Phase.all), each(true, false))
+  if phase == :playing and has_room { return }
+  var game = showing(phase, has_room)
+  meet_thief(edit game.state)
+  (before, screen) = (copy game.state.outing, game.screen())
+  game.press(each("f", "F"))
+  expect game.screen() == screen
+  expect game.state.outing.rivals == before.rivals and game.state.outing.barks_left == 3
+
+  game.session.resize((80, 24))
+  game.press("\r")
+  game.wait(1)
+  expect game.state.outing.barks_left == 3
+  if phase is :briefing | :playing | :paused {
+    expect game.state.phase == :playing and game.state.outing.rivals[1].ball() == :football
+  }
 }
