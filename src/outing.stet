@@ -38,6 +38,7 @@ pub type Outing {
   pub readonly ticks_left: Size,
   pub readonly juggle: Size = 0,  // The pops since there was last no ball rolling.
   pub readonly barks_left: Size = barks_per_outing,
+  pub readonly barked_at: Size? = none,  // The ticks that were left at her latest bark.
   longest_juggle: Size = 0,
   rng: random.Rng,
 }
@@ -121,6 +122,7 @@ pub fn Outing.bark(edit self) {
   if @is_over() or @barks_left == 0 { return }
   if not @rivals.any(rival => is_thief_in_range(rival, @retriever.spot)) { return }
   @barks_left -= 1
+  @barked_at = @ticks_left
   for breed in Breed.all { @startle(breed) }
 }
 

@@ -13,6 +13,8 @@ const first_whistle = 20
 const second_whistle = 10
 const whistle_seconds = 3
 
+const woof_ticks = 40
+
 fn seconds_left(outing: Outing) -> Int { outing.ticks_left.ceil_div(ticks_per_second) }
 
 pub fn ball_label(ball: Ball) -> Run {
@@ -72,6 +74,7 @@ pub fn commentary(outing: Outing) -> Text {
     return "Fweet, fweet! Be on the blanket at the last whistle, and her mouthful counts."
   }
 
+  if outing.barked_at is some(then) and then - outing.ticks_left < woof_ticks { return "Woof!" }
   if outing.balls_out().is_empty() { return "She has the last of them. Run to the blanket!" }
   if is_on_blanket(outing.retriever.spot) and not outing.mouth.held.is_empty() {
     return "She won't let go while a ball is still out there. Pop it onto the blanket!"

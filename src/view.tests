@@ -515,3 +515,55 @@ test "F does nothing on a card or the notice, then or afterward" {
     expect game.state.phase == :playing and game.state.outing.rivals[1].ball() == :football
   }
 }
+
+fn Game.commentary(edit self) -> Text { @screen().lines()[22].trim() }
+
+fn Game.bark_at_thief(edit self) {
+  meet_thief(edit @state)
+  @press("f")
+}
+
+test "Woof! shows for 40 ticks from the latest bark, and a pause doesn't use them up" {
+  var game = after_pressing("")
+  for _ in 0..each(1, 2) {
+    game.wait(10)
+    game.bark_at_thief()
+    expect game.commentary() == "Woof!"
+  }
+
+  game.press("\x1b")
+  game.wait(50)
+  game.press("\r")
+  game.wait(20)
+  game.press("f")  // There's no thief now, so this isn't a bark.
+  game.wait(19)
+  expect game.commentary() == "Woof!"
+  for _ in 0..2 {
+    game.wait(1)
+    expect not game.screen().contains("Woof!")
+  }
+}
+
+test "a warning whistle hides Woof!, which shows before and after it" {
+  seconds = each(20, 10)
+  var game = after_pressing("a")
+  while game.state.outing.ticks_left > seconds * 40 + 1 { game.state.tick() }
+  game.bark_at_thief()
+  expect game.commentary() == "Woof!"
+  game.wait(1)
+  expect game.commentary().starts_with("Fweet")
+
+  game.wait(3 * 40 - 1)
+  game.bark_at_thief()
+  expect game.commentary().starts_with("Fweet")
+  game.wait(1)
+  expect game.commentary() == "Woof!"
+}
+
+test "Woof! doesn't outlast its outing" {
+  var game = after_pressing("")
+  game.bark_at_thief()
+  game.press("\x1b")
+  game.press("r\r")
+  expect game.state.phase == :playing and not game.screen().contains("Woof!")
+}
