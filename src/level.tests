@@ -1,3 +1,4 @@
+import ./ball { Loose }
 import ./ground { Heading }
 import ./outing { Outing }
 import ./player
@@ -68,6 +69,57 @@ test "the rules hold through the longest outing, under random keys" {
     current.tick()
     expect_rules(before, current, edit known)
   }
+}
+
+// A plain model of a bark. Returns true if it should have startled anyone.
+fn expect_bark(before: Outing, after: Outing, barks_so_far: Int) -> Bool {
+  var loose = copy before.loose
+  for at, rival in before.rivals {
+    (dx, dy) = (rival.spot.x - before.retriever.spot.x, rival.spot.y - before.retriever.spot.y)
+    if barks_so_far < 3 and F64(dx * dx + dy * dy).sqrt() <= 20.0 and rival.ball() is some(ball) {
+      var landing = rival.spot
+      for x in rival.spot.x..=min(rival.spot.x + 6, 199) {
+        if before.park.is_open(Spot { ..landing, x }) { landing.x = x }
+      }
+
+      loose.push(Loose.lying(ball, landing))
+      expect after.rivals[at].spot == rival.spot
+      expect after.rivals[at].activity == :resting([6, 8, 7][at] * 40)
+    } else {
+      expect after.rivals[at] == rival
+    }
+  }
+
+  expect after.loose == loose and after.retriever == before.retriever
+  expect after.mouth.held == before.mouth.held and after.juggle == before.juggle
+  expect after.ticks_left == before.ticks_left and after.score() == before.score()
+  loose.size > before.loose.size
+}
+
+test "the rules hold through the longest outing, with F pressed at random" {
+  seed = each(0..10)
+  var current = outing_at(hardest, seed), rng = random.new(seed), known = Map<Spot, Routes>()
+  var barks = 0
+  while not current.is_over() {
+    if rng.below(15) == 0 {
+      current.steer(Heading.all[rng.below(8)])
+    } else if rng.below(15) == 0 {
+      current.steer(player.choose_heading(current))
+    }
+
+    if rng.below(60) == 0 {
+      unbarked = copy current
+      current.bark()
+      if expect_bark(unbarked, current, barks) { barks += 1 }
+    }
+
+    before = copy current
+    current.tick()
+    expect_rules(before, current, edit known)
+    expect current.barks_left == 3 - barks
+  }
+
+  expect barks == 3
 }
 
 // `known` has the routes that have been searched for so far in this park.
