@@ -35,6 +35,10 @@ pub type App {
   claim every method {
     @book == old @book or (old @phase == :playing and @phase == :results)
   }
+  // She gets more barks only with a fresh outing.
+  claim every pub method {
+    @outing.barks_left <= (old @outing).barks_left or @is_at_start()
+  }
   // Nothing but `proceed` changes the level or the park, or draws on the parks to come.
   claim every pub method except [proceed] {
     @level == old @level and identical(@draw, old @draw) and identical(@rng, old @rng)
@@ -76,6 +80,13 @@ pub fn App.sit(edit self) {
 }
 
 pub fn App.bark(edit self) {
+  claim identical(self, App { ..old self, outing: @outing })
+  claim if @phase == :playing {
+    @outing.has_tried_to_bark(old @outing)
+  } else {
+    identical(@outing, old @outing)
+  }
+
   if @phase == :playing { @outing.bark() }
 }
 

@@ -1,5 +1,5 @@
 // One trip to the park.
-part tick_rules
+part bark_rules, tick_rules
 
 import random
 import ./ball { Ball, Loose, rolling }
@@ -70,6 +70,8 @@ pub type Outing {
       or (@mouth.held is [older, _] and (old @mouth.held).last() == older)
       or (@mouth.held.is_empty() and @is_over())
   }
+  // Only a bark changes how many are left, so she never gets one back.
+  claim every pub method except [bark] { @barks_left == old @barks_left }
   // The park and the collection never change.
   claim every method {
     identical(@park, old @park) and @collection == old @collection
@@ -79,6 +81,7 @@ pub type Outing {
 pub fn Outing.new(setup: Setup) -> Outing {
   claim result.collection.size == setup.balls.size and result.loose.size == setup.balls.size
   claim result.rivals.size == setup.rivals.size and result.ticks_left == setup.ticks
+  claim result.barks_left == 3
 
   // She and the balls start just where they're put, if that's open ground.
   claim if setup.park.is_open(setup.start) { result.retriever.spot == setup.start }
@@ -119,11 +122,27 @@ pub fn Outing.sit(edit self) {
 
 // Makes every thief in range let go of its ball. If there's none, she saves her bark.
 pub fn Outing.bark(edit self) {
+  claim @has_tried_to_bark(old self)
+
+  // It's never free, and never wasted: she loses a bark just when a ball comes loose.
+  claim @barks_left == old @barks_left - if @loose.size > (old @loose).size { 1 } else { 0 }
+
+  // It doesn't disturb a rival that has no ball or is out of range, or a ball that was loose.
+  claim every at, rival in old @rivals {
+    if rival.ball() is none or @retriever.spot.squared_distance(rival.spot) > 20 * 20 {
+      identical(@rivals[at], rival)
+    }
+  }
+
+  claim (old @loose).is_prefix_of(@loose) and rolling(@loose) == rolling(old @loose)
+
   if @is_over() or @barks_left == 0 { return }
   if not @rivals.any(rival => is_thief_in_range(rival, @retriever.spot)) { return }
   @barks_left -= 1
   @barked_at = @ticks_left
-  for breed in Breed.all { @startle(breed) }
+  @startle(:terrier)
+  @startle(:poodle)
+  @startle(:dachshund)
 }
 
 fn is_thief_in_range(rival: Rival, from: Spot) -> Bool {
@@ -131,6 +150,12 @@ fn is_thief_in_range(rival: Rival, from: Spot) -> Bool {
 }
 
 fn Outing.startle(edit self, breed: Breed) {
+  claim @loose == old @loose + let_go_by(breed, old @rivals, @retriever.spot, @park)
+  claim @rivals.size == (old @rivals).size and every at, rival in old @rivals {
+    is_its_turn = rival.breed == breed and is_startled(rival, @retriever.spot)
+    identical(@rivals[at], if is_its_turn { rival.after_surrender() } else { rival })
+  }
+
   for edit rival in @rivals {
     if rival.breed == breed
         and is_thief_in_range(rival, @retriever.spot)

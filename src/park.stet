@@ -161,6 +161,12 @@ pub fn Park.open_spot_near(self, wanted: Spot) -> Spot {
 // Where a ball comes down if it flies this far due east, over anything in its way. If that isn't
 // open ground, it falls short.
 pub fn Park.landing_east_of(self, from: Spot, distance: Size) -> Spot {
+  claim if @is_open(from) { @is_open(result) }
+  claim result.y == from.y and from.x <= result.x <= from.x + distance
+  claim every spot: Spot {
+    if spot.y == from.y and result.x < spot.x <= from.x + distance { not @is_open(spot) }
+  }
+
   for flown in reverse 1..=distance {
     spot = Spot { ..from, x: ground.X.of(from.x + flown) else continue }
     if @is_open(spot) { return spot }
