@@ -6,6 +6,7 @@ import unix { FakeTerminal }
 import extra/tui
 import ./book { open_to }
 import ./book_file { environment, path }
+import ./scene
 
 with Env = environment(),
   Fs, Disk, FileInfo, FileControl = FakeDisk.new(),
@@ -63,6 +64,13 @@ test "it says so if there's no terminal" {
   expect main() == 1 and Log.lines.any(line => line.contains("can't use the terminal"))
 }
 
+// The program leaves its own screen as it ends, so this is what it showed just before.
+fn last_frame() -> tui.Frame {
+  var screen = tui.Pane.new(Terminal.columns, Terminal.rows, 0)
+  _ = screen.push(Stdout.out.cut_bytes("\x1b[?1049l").0)
+  screen.frame(0)
+}
+
 // Returns the first park as it's drawn. Each `luck` gives the machine different random numbers.
 fn first_park(take arguments: List<Text>, luck: u64) -> Text {
   (Env.arguments, Random.seed) = (arguments, luck)
@@ -71,10 +79,7 @@ fn first_park(take arguments: List<Text>, luck: u64) -> Text {
   Stdin.after(1010ms, "\x03")
   expect main() == 130
 
-  // The program leaves its own screen as it ends.
-  var screen = tui.Pane.new(204, 24, 0)
-  _ = screen.push(Stdout.out.cut_bytes("\x1b[?1049l").0)
-  shown = screen.frame(0).text()
+  shown = last_frame().text()
   expect shown.contains("Whistle 75s") and not shown.contains("level 1")
   shown
 }
@@ -110,4 +115,23 @@ test "looking at an empty book and quitting makes no file" {
   Stdin.after(1s, "b\x1b[B")
   Stdin.after(2s, "l")
   expect main() == 0 and Stdout.out.contains("locked") and Fs.files.is_empty()
+}
+
+// She sits just after her first pop. Returns the columns ahead of her that aren't the lawn's color.
+fn marks_ahead(term: Str) -> List<Int> {
+  (Env.arguments, Env.vars["TERM"], Stdout.out) = (["--seed", "1"], "{term}", [])
+  Stdin.after(1s, "\rd")
+  Stdin.after(2700ms, " ")
+  Stdin.after(2900ms, "\x03")
+  expect main() == 130
+
+  // She's on row 24 of half cells, and there's only lawn on row 32.
+  shown = scene.pixels(last_frame())
+  List.filled_by(18, at => 32 + at).filter(column => shown[(column, 24)] != shown[(column, 32)])
+}
+
+test "in 16 colors, the dots and a streak show where they do in 256" {
+  run_as_written()
+  (streak, ball, dots) = ([33, 34], [35, 36], [37, 40])
+  expect marks_ahead(each("xterm-256color", "xterm", "linux", "screen")) == streak[..] + ball + dots
 }

@@ -1,4 +1,5 @@
-import ./outing { Setup }
+import colors { ColorSupport }
+import ./outing { Setup, sitting_among }
 import ./park { Obstacle, Park, Shape }
 import ./rival { Breed }
 
@@ -38,20 +39,18 @@ test "her aim is dotted out once her mouth is full" {
   expect lines_of(current)[10].contains("▀  ▀  ▀")
 }
 
-// Returns the spots that show one of these colors, on a screen that's wide enough for the whole
-// park.
-fn spots_colored(current: Outing, colors: [Color]) -> Set<Spot> {
-  var frame = Frame.new((columns, rows)), spots = Set<Spot>()
-  draw(edit frame, current)
+// Returns the color of each pixel, by its column and by its row of half cells.
+pub fn pixels(frame: Frame) -> Map<(Int, Int), Color> {
+  var found = Map<(Int, Int), Color>()
   for row, runs in frame.runs() {
     var column = 0
     for run in runs {
       for glyph in run.text.chars {
         for half, is_inked in [glyph is '▀' | '█', glyph is '▄' | '█'] {
-          if colors.has(if is_inked { run.style.color } else { run.style.background })
-              and ground.X.of(column - verge) is some(x)
-              and ground.Y.of(2 * row + half - verge) is some(y) {
-            spots.add(Spot { x, y })
+          found[(column, 2 * row + half)] = if is_inked {
+            run.style.color
+          } else {
+            run.style.background
           }
         }
 
@@ -60,7 +59,26 @@ fn spots_colored(current: Outing, colors: [Color]) -> Set<Spot> {
     }
   }
 
+  found
+}
+
+// Returns the color of each spot, on a terminal that's wide enough for the whole park.
+fn on_terminal(current: Outing, palette: ColorSupport) -> Map<Spot, Color> {
+  var frame = Frame.new((columns, rows)), display = tui.Display.new(tui.Modes { palette })
+  draw(edit frame, current)
+  var pane = tui.Pane.new(columns, rows, 0), spots = Map<Spot, Color>()
+  _ = pane.push(display.draw(frame).bytes)
+  for (column, row), color in pixels(pane.frame(0)) {
+    if ground.X.of(column - verge) is some(x) and ground.Y.of(row - verge) is some(y) {
+      spots[Spot { x, y }] = color
+    }
+  }
+
   spots
+}
+
+fn spots_colored(current: Outing, wanted: [Color]) -> Set<Spot> {
+  Set.of(on_terminal(current, :true_color).filter((_, color) => wanted.has(color)).keys())
 }
 
 test "the blanket is drawn on exactly the spots that count as home" {
@@ -189,4 +207,12 @@ test "she's on the screen wherever she is, in a window of any width" (
   var frame = Frame.new((min(80 + Int(extra), columns), rows))
   draw(edit frame, current)
   expect frame.runs().any(runs => runs.any(run => run.style.color == art.gold))
+}
+
+test "in 16 colors, the dachshund shows on the blanket, and a tennis ball in her mouth" {
+  (thief, her, ball) = (Spot { x: 188, y: 18 }, Spot { x: 170, y: 18 }, Spot { x: 173, y: 18 })
+  shown = on_terminal(sitting_among(170, [Rival.new(:dachshund, thief)]), :ansi16)
+  bare = on_terminal(outing_with(20, []), :ansi16)
+  expect shown[thief] != bare[thief]
+  expect shown[ball] != shown[her] and shown[ball] != bare[ball]
 }
