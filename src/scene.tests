@@ -216,3 +216,27 @@ test "in 16 colors, the dachshund shows on the blanket, and a tennis ball in her
   expect shown[thief] != bare[thief]
   expect shown[ball] != shown[her] and shown[ball] != bare[ball]
 }
+
+// This covers whatever the scene draws, and not just the colors that art.tests lists.
+test "nothing on an empty lawn is lost in it with fewer colors" (
+  heading: Heading,
+  spots: [Spot; 4],
+  ticks: u8,
+) {
+  var current = Outing.new(Setup {
+    park: Park.new([]),
+    start: spots[3],
+    balls: Ball.all.flat_map(ball => [(ball, spots[3]), (ball, spots[Int(ball)])]),
+    rivals: Breed.all.map(breed => (breed, spots[Int(breed)])),
+    ticks: 999,
+  })
+
+  current.steer(heading)
+  for _ in 0..ticks { current.tick() }
+  drawn = on_terminal(current, :true_color).filter((_, color) => not art.grass.has(color)).keys()
+  for palette in [ColorSupport.ansi16, ColorSupport.ansi256] {
+    (shown, bare) = (on_terminal(current, palette), on_terminal(outing_with(20, []), palette))
+    lawn = [50, 60].map(x => bare[Spot { x, y: 18 }])
+    for spot in drawn { expect not lawn.has(shown[spot]) }
+  }
+}
