@@ -41,6 +41,7 @@
 - A bark changes nothing about her mouth, her run, the juggle or the clock. With no thief in range, or no barks left, F does nothing and costs nothing.
 - Every outing starts with three barks, also after R. F may be small or capital, and works only while she's playing.
 - "Woof!" shows from a bark until the 40th tick after it, by the outing's own clock, so it outlasts a pause. Another bark starts it again. Only a warning whistle, or the end of the outing, hides it.
+- In 16, 256 and true color alike, the dots, the streaks and every ball differ in color from the lawn, every dog from the lawn and the blanket, and every ball from her coat. A dog's ear and nose count, and so does the blanket's hem.
 - The owner gives warning whistles with 20 and 10 seconds left.
 - A failed level, and the sixth, repeat in a new park.
 - Shrinking the window below 80 by 24 pauses the outing.

@@ -1,4 +1,6 @@
 // What everything looks like. In a sprite, each letter is a pixel of that `ink`.
+//
+// With 16 colors, nearby shades become one. art.tests checks those that have to stay apart.
 import extra/tui { Color }
 import ./ball { Ball }
 import ./park { Shape }
@@ -10,8 +12,8 @@ pub const grass: [Color; 2] = [:rgb(38, 118, 44), :rgb(44, 128, 46)]
 pub const gingham: [Color; 2] = [:rgb(160, 35, 40), :rgb(185, 75, 80)]
 pub const blanket_hem: Color = :rgb(235, 215, 190)
 pub const fence: Color = :rgb(160, 125, 85)
-pub const aim: Color = :rgb(130, 190, 120)
-pub const gold: Color = :rgb(245, 180, 70)
+pub const aim: Color = :rgb(140, 210, 190)
+pub const gold: Color = :rgb(205, 155, 50)
 
 // A dog's `#` pixels are the color of its coat.
 pub table ink(letter: u8) -> Color? {
@@ -19,7 +21,7 @@ pub table ink(letter: u8) -> Color? {
   'w'  => :rgb(255, 255, 255)
   'y'  => :rgb(230, 255, 40)
   'p'  => :rgb(255, 125, 205)
-  'e'  => :rgb(110, 65, 30)
+  'e'  => :rgb(110, 80, 30)
   'b'  => :rgb(175, 120, 65)
   'd'  => :rgb(22, 44, 30)  // Any greener, and 16 colors would make it the same as the grass.
   'g'  => :rgb(20, 90, 45)
@@ -34,7 +36,7 @@ pub table ink(letter: u8) -> Color? {
 pub table coat(breed: Breed) -> Color {
   :terrier   => :rgb(200, 205, 215)
   :poodle    => :rgb(185, 150, 240)
-  :dachshund => :rgb(205, 90, 45)
+  :dachshund => :rgb(225, 95, 40)
 }
 
 // How a ball appears in a line of text.
