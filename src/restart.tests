@@ -1,8 +1,10 @@
 // Runs the real main twice on a simulated machine. Its fakes can't share a file with main.tests's.
+import io
 import extra/tui
-import server/scenarios { HostProcess, becomes_true, start_command, wait }
+import server/scenarios { HostProcess, becomes_true, start_command, wait, write_file }
 import ./app { App }
 import ./book
+import ./book_file { path }
 import ./main
 import ./player
 
@@ -47,5 +49,24 @@ test "records outlast a SIGKILL on the results, and the next run starts at level
     expect becomes_true(1s, () => is_showing(second, time))
     second.type_text("l")
     expect second.wait_for_exit(1s) == 0
+  })
+}
+
+test "L saves the records that a failed save left out, and the next run has them" with scenarios {
+  set_time_limit(240s)  // It draws every frame of a whole outing.
+  scenarios.run(main.main, autostart: false, settings: ["XDG_STATE_HOME=/state"], () => {
+    first = start_command("--seed 7", has_terminal: true)
+    first.type_text("\rd")
+    wait(5s)
+    write_file(path, "woof")
+    wait(71s)
+    expect is_showing(first, "Couldn't save the book") and is_showing(first, "Longest juggle  8 ")
+    io.remove("/state/room-for-two-balls/book")
+    first.type_text("\rl")
+    expect first.wait_for_exit(1s) == 0
+
+    second = start_command("", has_terminal: true)
+    second.type_text("b")
+    expect becomes_true(1s, () => is_showing(second, "Level 1    0             8 "))
   })
 }
