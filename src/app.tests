@@ -141,6 +141,12 @@ pub fn end_with(edit app: App, balls_home: Size, juggle: Size, ticks: Size) {
   expect app.phase == :results
 }
 
+// Starts an outing that has this juggle so far, and this many ticks to go.
+pub fn start_with(edit app: App, juggle: Size, ticks_left: Size) {
+  while app.phase != :playing { app.proceed() }
+  app.outing = outing.about_to_score(0, level.ball_count(app.level), juggle, ticks_left)
+}
+
 pub fn meet_thief(edit app: App) { outing.add_thief(edit app.outing) }
 
 test "spare barks aren't carried over, and an outing with barks counts toward the records" {

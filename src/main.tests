@@ -1,11 +1,13 @@
 // These tests run the real main on a fake terminal. Time is simulated, so waiting takes no time.
 import clock { FakeRandom }
+import json
 import sockets { FakeSignals }
 import system { FakeDisk, FakeLog, FakeStdin, FakeStdout }
 import unix { FakeTerminal }
 import extra/tui
+import ./app { start_with }
 import ./book { open_to }
-import ./book_file { environment, path }
+import ./book_file { at_level_1, environment, path }
 import ./scene
 
 with Env = environment(),
@@ -134,4 +136,71 @@ test "in 16 colors, the dots and a streak show where they do in 256" {
   run_as_written()
   (streak, ball, dots) = ([33, 34], [35, 36], [37, 40])
   expect marks_ahead(each("xterm-256color", "xterm", "linux", "screen")) == streak[..] + ball + dots
+}
+
+type WayOut = leave | ctrl_c | sigterm | sighup
+
+// Runs the game for a moment, ends it this way, and checks how it ends.
+fn quit_by(way: WayOut, edit state: App, is_unsaved: Bool) {
+  match way {
+    :leave => {
+      Stdin.after(100ms, "\x1b")
+      Stdin.after(200ms, "l")
+    }
+    :ctrl_c => Stdin.after(200ms, "\x03")
+    :sigterm => Signals.after(200ms, :term)
+    :sighup => Signals.after(200ms, :hup)
+  }
+
+  expect play(edit state) == if way != :leave { 130 } else if is_unsaved { 1 } else { 0 }
+  expect Signals.exit_signal == match way {
+    :leave | :ctrl_c => none
+    :sigterm => some(unix.SignalKind.term)
+    :sighup => some(unix.SignalKind.hup)
+  }
+
+  expect Terminal.mode is :normal
+  expect Log.lines.size == if is_unsaved { 1 } else { 0 }
+  for line in Log.lines { expect line.contains("couldn't save the book") }
+}
+
+// What may happen to the file between two saves. Another game's book has 2 home and a juggle of 1.
+type Meddling = untouched | removed | spoiled | replaced
+
+fn meddle(how: Meddling) {
+  match how {
+    :untouched => {}
+    :removed => io.remove_tree("/state")
+    :spoiled => Fs.write_file(path, "woof")
+    :replaced => Fs.write_file(path, json.encode(at_level_1(2, 1, none)))
+  }
+}
+
+fn is_spoiled() -> Bool {
+  Fs.files.get(path) is some(contents) and contents == "woof".bytes
+}
+
+test "however the game ends, it saves what a failed save left out or says so, and no more" {
+  run_as_written()
+  var state = App.new(1), best = 0, has_failed = false
+  for juggle in [5, 3][..each(0..=2)] {
+    meddle(each(Meddling.untouched, Meddling.spoiled, Meddling.removed))
+    start_with(edit state, juggle, ticks_left: 1)
+    state.tick()
+    (best, has_failed) = (max(best, juggle), is_spoiled())
+  }
+
+  // An outing that's abandoned doesn't count, however well it's going.
+  if each(true, false) { start_with(edit state, juggle: 99, ticks_left: 999) }
+  last = each(Meddling.all)
+  meddle(last)
+  (before, is_unsaved) = (copy Fs.files, has_failed and is_spoiled())
+  quit_by(each(WayOut.all), edit state, is_unsaved)
+  if has_failed and not is_unsaved {
+    expect book_file.load() == at_level_1(if last == :replaced { 2 } else { 0 }, best, none)
+  } else {
+    expect Fs.files == before
+  }
+
+  for line in Log.lines { expect line.contains(path) }
 }
