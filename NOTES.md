@@ -19,12 +19,13 @@
 13. Running the tests leaves the player's own book alone.
 14. She never barks more than three times in an outing.
 15. A bark doesn't disturb a rival that has no ball, or one that's out of range.
+16. The game never quits with unsaved records without trying to save them, and saying so if it can't.
 
 ## Other rules
 - She doesn't ferry balls home two at a time. She keeps her mouthful while any other ball is out, so the others have to be popped onto the owner's blanket. If she is on the blanket at the last whistle, her mouthful counts too.
 - Each pop adds one to the juggle, which breaks when no ball is rolling.
 - A rival carries a ball a little way from home, drops it and rests.
-- Esc does nothing on a card, or on the notice that the window is too small. Each of those names L as the way to quit. L may be small or capital, exits with status 0, and does nothing while she's playing.
+- Esc does nothing on a card, or on the notice that the window is too small. Each of those names L as the way to quit. L may be small or capital, exits with status 0 unless records are left unsaved, and does nothing while she's playing.
 - She grabs any ball within about three columns of her, but only while she's running. Pushing against a wall isn't running.
 - With several balls in reach, she takes one at a time: first the one that has been loose longest, and a rival's last.
 - A popped ball can't be grabbed for a third of a second, even if it stops sooner.
@@ -51,7 +52,8 @@
 - After R, the same keys at the same ticks give the same result. R after a pass stays on that level.
 - Only Enter on the results brings a new park. Picking a level keeps the one on show.
 - B works only on a briefing, and R only on the Paused and results cards. Either may be small or capital. Neither works on the notice that the window is too small.
-- A game reads the file only as it starts and as an outing ends. It then takes in any better records before it judges what's new, even if it can't save.
+- A game reads the file only as it starts and as it saves. As an outing ends, it takes in any better records before it judges what's new, even if it can't save.
+- The save as the game ends comes before the terminal is put back, so Ctrl-C or a signal doesn't cut it short. Closing the terminal counts as SIGHUP. If the latest save succeeded, or no outing has ended, quitting leaves the file alone.
 - A variable that's set but empty counts as unset. If something other than a folder is in the way of the book's folder, there's no file: the game starts with an empty book, and can't save.
 - The book has to be a plain file. Its folder may be a link, but a link from the file to somewhere else counts as unreadable.
 - A save waits up to two seconds for another game's to finish, and then counts as failed.

@@ -15,7 +15,7 @@ pub type App {
   pub readonly book: Book,
   pub readonly mark: Level = 1,             // The level that's marked in the book.
   pub readonly beaten: Beaten = Beaten {},  // By the last outing to end.
-  pub readonly is_saved: Bool = true,
+  pub readonly is_saved: Bool = true,       // False if the latest save failed.
   draw: Draw,
   rng: random.Rng,
 }
@@ -35,6 +35,8 @@ pub type App {
   claim every method {
     @book == old @book or (old @phase == :playing and @phase == :results)
   }
+  // Only a save changes whether the book counts as saved.
+  claim every pub method except [tick, retry_save] { @is_saved == old @is_saved }
   // She gets more barks only with a fresh outing.
   claim every pub method {
     @outing.barks_left <= (old @outing).barks_left or @is_at_start()
@@ -45,7 +47,7 @@ pub type App {
   }
 
 pub fn App.new(seed: u64, book: Book = Book.empty()) -> App {
-  claim result.phase == :briefing and result.level == book.highest_open()
+  claim result.phase == :briefing and result.level == book.highest_open() and result.is_saved
   claim result.book == book and result.outing.score() == Score {} and result.is_at_start()
 
   var rng = random.new(seed)
@@ -110,7 +112,8 @@ pub fn App.tick(edit self) {
     }
   }
 
-  // Nothing else is ever saved.
+  // No other tick saves anything, or forgets that a save has failed.
+  claim if old @phase != :playing or @phase != :results { @is_saved == old @is_saved }
   claim book_file.save.calls.size
     == if old @phase == :playing and @phase == :results { 1 } else { 0 }
 
@@ -125,6 +128,20 @@ pub fn App.tick(edit self) {
   @book = known.including(@level, scored)
   @is_saved = save.has_succeeded
   @phase = :results
+}
+
+// Tries once more if the latest save failed. It's for the end of the game, so it doesn't take in
+// the file's records.
+pub fn App.retry_save(edit self) {
+  claim identical(self, App { ..old self, is_saved: @is_saved })
+  claim book_file.save.calls.size == if old @is_saved { 0 } else { 1 }
+  claim if old @is_saved {
+    @is_saved
+  } else {
+    any book_file.save(ours) returned save { ours == @book and @is_saved == save.has_succeeded }
+  }
+
+  if not @is_saved { @is_saved = book_file.save(@book).has_succeeded }
 }
 
 // What the outing has scored. Its time goes by its own clock, which stops in a pause.

@@ -73,6 +73,13 @@ pub fn save(ours: Book) -> Save {
   Save { found: found else (load() catch _ { Book.empty() }), has_succeeded }
 }
 
+// Says that a save has failed, and names the file if there's a place for one.
+pub fn not_saved() -> LogLine {
+  place = (folder() catch _ { none }) else return "couldn't save the book"
+  path: Path = "{place}/book"
+  "couldn't save the book in {path.display()}"
+}
+
 // Returns the book that's in the file, and what to put in its place.
 fn rewrite(contents: [u8]?, ours: Book, path: Path) -> (Book, List<u8>) {
   claim if contents is none { succeeds and result.0 == Book.empty() }

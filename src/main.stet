@@ -20,11 +20,18 @@ const time_to_stop = 5s
 
 // Takes over the terminal, runs the view until it ends, and then puts the terminal back.
 fn run_on_screen(edit app: App) -> ui.Ending {
+  // However the view ends, the game doesn't go without trying to save what's unsaved.
+  claim after ui.run returned _ { App.retry_save called }
+
   options = ui.Options { uses_mouse: false, uses_alt: false }
   (ending, received) = terminal.full_screen(time_to_stop, screen => with ScreenIo = screen.io() {
-    ui.run(edit app, options, (edit draft, edit provider) => with ui.View = edit provider {
+    how = ui.run(edit app, options, (edit draft, edit provider) => with ui.View = edit provider {
       view.show(edit draft)
     })
+
+    // Once the terminal has been put back, a signal or Ctrl-C would cut this short.
+    app.retry_save()
+    how
   })
 
   // If a signal stopped the program, it exits by that signal once main has returned.
@@ -37,14 +44,17 @@ fn play(edit app: App) -> u8 {
   // Records are never lost in silence, or with a status that means success.
   claim if not app.is_saved { io.report called and result != 0 }
 
-  ending = run_on_screen(edit app) catch e {
-    return io.report(1, "room-for-two-balls: can't use the terminal: {e}")
+  status: u8 = {
+    match run_on_screen(edit app) {
+      :quit => 0
+      :interrupted => 130  // as a shell reports Ctrl-C
+    }
+  } catch e {
+    io.report(1, "room-for-two-balls: can't use the terminal: {e}")
   }
 
-  match ending {
-    :quit => 0
-    :interrupted => 130  // as a shell reports Ctrl-C
-  }
+  if app.is_saved { return status }
+  io.report(if status == 0 { 1 } else { status }, "room-for-two-balls: {book_file.not_saved()}")
 }
 
 fn main() -> u8 {

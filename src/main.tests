@@ -204,3 +204,12 @@ test "however the game ends, it saves what a failed save left out or says so, an
 
   for line in Log.lines { expect line.contains(path) }
 }
+
+test "with no place for the book, it still says as it ends that it couldn't save" {
+  run_as_written()
+  Env.vars = Map()
+  var state = App.new(1)
+  start_with(edit state, juggle: 5, ticks_left: 2)
+  quit_by(each(WayOut.all), edit state, is_unsaved: true)
+  expect Log.lines == ["room-for-two-balls: couldn't save the book"] and Fs.files.is_empty()
+}

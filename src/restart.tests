@@ -53,7 +53,7 @@ test "records outlast a SIGKILL on the results, and the next run starts at level
 }
 
 test "L saves the records that a failed save left out, and the next run has them" with scenarios {
-  set_time_limit(240s)  // It draws every frame of a whole outing.
+  set_time_limit(120s)  // It draws every frame of a whole outing.
   scenarios.run(main.main, autostart: false, settings: ["XDG_STATE_HOME=/state"], () => {
     first = start_command("--seed 7", has_terminal: true)
     first.type_text("\rd")
