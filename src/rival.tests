@@ -72,6 +72,37 @@ test "it never drops a ball on the blanket" {
   expect not park.is_on_blanket(rival.hiding_place(Park.new([]), edit rng))
 }
 
+// The square of the distance to the blanket's nearest spot, found by trying them all.
+fn plain_gap(spot: Spot) -> Int {
+  var least = Int.max_value()
+  for x in 183..=199 {
+    for y in 11..=25 { least = min(least, spot.squared_distance(Spot { x, y })) }
+  }
+
+  least
+}
+
+// Returns where a rival drops a ball that it takes here.
+fn drop_from(lawn: Park, breed: Breed, taken: Spot, seed: Int) -> Spot {
+  var rival = Rival.new(breed, taken), rng = random.new(seed)
+  var balls: List<Loose> = [Loose.lying(:tennis, taken)]
+  while rival.activity is not :resting(_) { rival.act(lawn, edit balls, edit rng) }
+  balls[0].spot
+}
+
+test "a ball that's taken beside the blanket is dropped a little farther from it" {
+  (lawn, breed) = (Park.new([]), each(Breed.all))
+  taken = each(Spot { x: 191, y: 1 }, Spot { x: 199, y: 35 })
+  for seed in 0..40 {
+    expect 10 * 10 < plain_gap(drop_from(lawn, breed, taken, seed)) <= 30 * 30
+  }
+}
+
+test "the terrier takes a ball 12 spots west, or to 6 spots from the west fence" {
+  (taken, x) = each((Spot { x: 100, y: 18 }, 88), (Spot { x: 0, y: 9 }, 6))
+  expect drop_from(Park.new([]), :terrier, taken, each(0..10)).x == x
+}
+
 // Returns where a terrier picks up its first ball, if it does so in time.
 fn fetches(lawn: Park, from: Spot, take balls: List<Loose>, seconds: Int = 3) -> Spot? {
   var rival = Rival.new(:terrier, from), rng = random.new(1)
