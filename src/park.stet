@@ -48,6 +48,22 @@ pub fn is_on_blanket(spot: Spot) -> Bool {
   (spot.x - home.x).abs() <= blanket_half_width and (spot.y - home.y).abs() <= blanket_half_height
 }
 
+// The square of the distance to the blanket's nearest spot, as the crow flies.
+pub fn squared_distance_home(spot: Spot) -> Int {
+  claim any nearest: Spot { is_on_blanket(nearest) and result == spot.squared_distance(nearest) }
+  claim every other: Spot {
+    if is_on_blanket(other) { result <= spot.squared_distance(other) }
+  }
+
+  nearest = Spot {
+    x: spot.x.clamp(home.x - blanket_half_width, home.x + blanket_half_width),
+    y: spot.y.clamp(home.y - blanket_half_height, home.y + blanket_half_height),
+  }
+
+  prove is_on_blanket(nearest)
+  spot.squared_distance(nearest)
+}
+
 // The routes are frozen because the whole game is copied at each event.
 pub type Park { pub readonly obstacles: List<Obstacle>, ways_home: Frozen<Routes> }
   claim @ways_home.goal == home and @ways_home.moves == :straight and @ways_home.has(home)

@@ -3,7 +3,7 @@ import random
 import ./ball { Ball, Loose, rolling }
 import ./ground { Heading, Spot }
 import ./pace { Speed, Stride, ticks_per_second }
-import ./park { Park, home, step_gains_no_more, step_length }
+import ./park { Park, home, squared_distance_home, step_gains_no_more, step_length }
 import ./routes { Moves, Routes }
 
 // A rival carries a ball about `carry_distance` spots farther from home.
@@ -65,13 +65,20 @@ pub spec fn Rival.is_starting_to_rest(self) -> Bool {
   @activity is :resting(ticks) and ticks == @breed.rest_seconds * ticks_per_second
 }
 
+// A ball that's carried between these spots gets no nearer home, unless it was by the west fence.
+spec fn is_no_help(from: Spot, to: Spot) -> Bool {
+  opaque
+  from.x <= 6 or squared_distance_home(to) >= squared_distance_home(from)
+}
+
 // This is `before` after exactly one tick of whatever it was doing.
 pub spec fn Rival.has_had_turn(self, before: Rival) -> Bool {
   is_still = @spot == before.spot
   @breed == before.breed and match before.activity {
     :watching | :chasing(_) => match @activity {
       :chasing(target) => @has_run_toward(before, target)
-      :watching | :carrying(_, _) => is_still
+      :watching => is_still
+      :carrying(_, to) => is_still and is_no_help(@spot, to)
       :resting(_) => false
     }
     :carrying(_, to) if before.spot == to => is_still and @is_starting_to_rest()
@@ -146,6 +153,13 @@ pub fn Rival.act(edit self, park: Park, edit balls: List<Loose>, edit rng: rando
   claim if old @activity is :watching | :chasing(_)
       and (old balls).any(ball => not ball.is_rolling()) {
     @activity is :chasing(_) | :carrying(_, _)
+  }
+
+  // If the park's west end is clear, it takes a ball farther from home, or out from the west fence.
+  claim if (old self).is_free()
+      and @activity is :carrying(_, to)
+      and every y: ground.Y { park.is_open(Spot { x: 6, y }) } {
+    if @spot.x <= 6 { to.x == 6 } else { squared_distance_home(to) > squared_distance_home(@spot) }
   }
 
   // It never spoils a juggle by touching a rolling ball.

@@ -98,6 +98,19 @@ test "a ball that's taken beside the blanket is dropped a little farther from it
   }
 }
 
+test "from anywhere in a random park, a ball goes a little farther from the blanket" {
+  var rng = random.new(each(0..6))
+  lawn = Park.random(edit rng)
+  for x in 7..ground.width {
+    for y in 0..ground.height {
+      (taken, breed) = (Spot { x, y }, Breed.all[rng.below(3)])
+      if not lawn.is_open(taken) or park.is_on_blanket(taken) { continue }
+      place = Rival.new(breed, taken).hiding_place(lawn, edit rng)
+      expect plain_gap(place) > plain_gap(taken) and 6 <= place.x and taken.x - place.x <= 30
+    }
+  }
+}
+
 test "the terrier takes a ball 12 spots west, or to 6 spots from the west fence" {
   (taken, x) = each((Spot { x: 100, y: 18 }, 88), (Spot { x: 0, y: 9 }, 6))
   expect drop_from(Park.new([]), :terrier, taken, each(0..10)).x == x
