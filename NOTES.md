@@ -20,11 +20,13 @@
 14. She never barks more than three times in an outing.
 15. A bark doesn't disturb a rival that has no ball, or one that's out of range.
 16. The game never quits with unsaved records without trying to save them, and saying so if it can't.
+17. A thief never drops a ball nearer home than it found it, except by the west fence.
 
 ## Other rules
 - She doesn't ferry balls home two at a time. She keeps her mouthful while any other ball is out, so the others have to be popped onto the owner's blanket. If she is on the blanket at the last whistle, her mouthful counts too.
 - Each pop adds one to the juggle, which breaks when no ball is rolling.
-- A rival carries a ball a little way from home, drops it and rests.
+- A rival carries a ball a little way west, drops it and rests. The drop is farther from the blanket than where it took the ball, as the crow flies to the blanket's nearest spot. If its usual distance isn't enough for that, it goes on west to the first open spot in that row that is. Losing a ball to a bark or a snatch isn't a drop.
+- A ball that's taken at an x of 6 or less is dropped at an x of 6, so that she can get behind it.
 - Esc does nothing on a card, or on the notice that the window is too small. Each of those names L as the way to quit. L may be small or capital, exits with status 0 unless records are left unsaved, and does nothing while she's playing.
 - She grabs any ball within about three columns of her, but only while she's running. Pushing against a wall isn't running.
 - With several balls in reach, she takes one at a time: first the one that has been loose longest, and a rival's last.

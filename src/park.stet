@@ -50,7 +50,10 @@ pub fn is_on_blanket(spot: Spot) -> Bool {
 
 // The square of the distance to the blanket's nearest spot, as the crow flies.
 pub fn squared_distance_home(spot: Spot) -> Int {
-  claim any nearest: Spot { is_on_blanket(nearest) and result == spot.squared_distance(nearest) }
+  claim any nearest: Spot {
+    is_on_blanket(nearest) and result == spot.squared_distance(nearest)
+  }
+
   claim every other: Spot {
     if is_on_blanket(other) { result <= spot.squared_distance(other) }
   }

@@ -6,7 +6,7 @@ import ./pace { Speed, Stride, ticks_per_second }
 import ./park { Park, home, squared_distance_home, step_gains_no_more, step_length }
 import ./routes { Moves, Routes }
 
-// A rival carries a ball about `carry_distance` spots farther from home.
+// A rival carries a ball about `carry_distance` spots west, or more if it has to.
 pub table Breed | speed: Speed | carry_distance: Int | rest_seconds: Size {
   terrier       | 220          | 12                  | 6
   poodle        | 180          | 16                  | 8
@@ -69,6 +69,16 @@ pub spec fn Rival.is_starting_to_rest(self) -> Bool {
 spec fn is_no_help(from: Spot, to: Spot) -> Bool {
   opaque
   from.x <= 6 or squared_distance_home(to) >= squared_distance_home(from)
+}
+
+// It gets farther from home, or else it was by the west fence and ends up 6 spots from that.
+spec fn is_a_setback(from: Spot, to: Spot) -> Bool {
+  opaque
+  if from.x <= 6 { to.x == 6 } else { squared_distance_home(to) > squared_distance_home(from) }
+}
+
+spec fn is_west_end_clear(park: Park) -> Bool {
+  every spot: Spot { spot.x != 6 or park.is_open(spot) }
 }
 
 // This is `before` after exactly one tick of whatever it was doing.
@@ -155,11 +165,9 @@ pub fn Rival.act(edit self, park: Park, edit balls: List<Loose>, edit rng: rando
     @activity is :chasing(_) | :carrying(_, _)
   }
 
-  // If the park's west end is clear, it takes a ball farther from home, or out from the west fence.
-  claim if (old self).is_free()
-      and @activity is :carrying(_, to)
-      and every y: ground.Y { park.is_open(Spot { x: 6, y }) } {
-    if @spot.x <= 6 { to.x == 6 } else { squared_distance_home(to) > squared_distance_home(@spot) }
+  // It takes a ball farther from home, or out from the west fence.
+  claim if (old self).is_free() and @activity is :carrying(_, to) and is_west_end_clear(park) {
+    is_a_setback(@spot, to)
   }
 
   // It never spoils a juggle by touching a rolling ball.
@@ -252,11 +260,29 @@ fn Rival.plan(edit self, goals: [Spot], moves: Moves, park: Park) {
   })
 }
 
-// That's west of the blanket, and clear of the fence so that the retriever can get behind the ball.
+// That's farther from home, and clear of the fence so that the retriever can get behind the ball.
 fn Rival.hiding_place(self, park: Park, edit rng: random.Rng) -> Spot {
+  claim if park.is_open(@spot) { park.is_open(result) }
+  claim is_no_help(@spot, result)
+  claim if is_west_end_clear(park) { is_a_setback(@spot, result) }
+
   margin = 6
   x = max(min(@spot.x, home.x) - @breed.carry_distance, margin)
-  park.open_spot_near(Spot { x, y: rng.between(margin, ground.height - 1 - margin) })
+  y = rng.between(margin, ground.height - 1 - margin)
+  usual = park.open_spot_near(Spot { x, y })
+  so_far = squared_distance_home(@spot)
+  prove if @spot.x > margin { squared_distance_home(Spot { x: margin, y }) > so_far }
+  if @spot.x <= margin or squared_distance_home(usual) > so_far { return usual }
+
+  // From north or south of the blanket, a little way west can be nearer to it.
+  for farther_x in reverse margin..x {
+    invariant if is_west_end_clear(park) { farther_x > margin }
+
+    place = Spot { x: farther_x, y }
+    if park.is_open(place) and squared_distance_home(place) > so_far { return place }
+  }
+
+  @spot  // It's walled in, which never happens in a level's park.
 }
 
 fn Rival.run_along(edit self, routes: Frozen<Routes>, park: Park) {

@@ -105,10 +105,22 @@ test "from anywhere in a random park, a ball goes a little farther from the blan
     for y in 0..ground.height {
       (taken, breed) = (Spot { x, y }, Breed.all[rng.below(3)])
       if not lawn.is_open(taken) or park.is_on_blanket(taken) { continue }
+      var same = copy rng
       place = Rival.new(breed, taken).hiding_place(lawn, edit rng)
       expect plain_gap(place) > plain_gap(taken) and 6 <= place.x and taken.x - place.x <= 30
+
+      // It goes no farther than its breed usually does, if that's far enough.
+      usual_x = max(min(x, 191) - [12, 16, 10][Int(breed)], 6)
+      usual = lawn.open_spot_near(Spot { x: usual_x, y: same.between(6, 29) })
+      expect place == usual or plain_gap(usual) <= plain_gap(taken)
     }
   }
+}
+
+test "a rival with a wall just west of it leaves the ball where it is, and no nearer home" {
+  wall = [6, 18, 30].map(y => Obstacle { shape: :hedge, center: Spot { x: 178, y } })
+  taken = Spot { x: 180, y: 0 }
+  expect drop_from(Park.new(wall), each(Breed.all), taken, seed: 1) == taken
 }
 
 test "the terrier takes a ball 12 spots west, or to 6 spots from the west fence" {
