@@ -451,6 +451,15 @@ test "a file that's spoiled during an outing is left alone, and the next save ha
     == open_to(3).including(1, scores(3, 17, 161)).including(2, scores(3, 6, none))
 }
 
+test "a book that can't be, and turns up during an outing, is left alone and isn't taken in" {
+  var game = playing_level_1()
+  contents = each(book_file.impossible_files())
+  Fs.write_file(path, contents)
+  end_with(edit game.state, 1, juggle: 2, ticks: 3000)
+  expect game.card().has("Couldn't save the book") and Fs.files[path] == contents.bytes
+  expect game.state.book == at_level_1(1, 2, none)
+}
+
 test "with neither variable set, the results say so, and play goes on with the records" {
   Env.vars = Map()
   var game = playing_level_1()
