@@ -185,3 +185,20 @@ test "a game that's killed while saving leaves the old book or the new, and the 
   expect load() == before or load() == after
   expect save(at_level_1(3, 20, 150)).has_succeeded and load() == after
 }
+
+test "a file opens just if outings could have scored its balls and its time, at every level" {
+  (at, balls, seconds) =
+    each((1, 3, 75), (2, 4, 90), (3, 5, 105), (4, 6, 120), (5, 7, 135), (6, 8, 150))
+  limit = Size(10 * seconds)
+  records =
+    scores(each(0..=10), each(0, 1_000_000), each(none, some(0), some(limit), some(limit + 1)))
+  contents = file_with_one(at, records)
+  is_possible = match records.time {
+    none => records.balls_home <= balls
+    some(time) => records.balls_home == balls and time.units <= limit
+  }
+
+  if not is_possible { return expect_refused(contents) }
+  Fs.write_file(path, contents)
+  expect load().records(at) == records
+}
