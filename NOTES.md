@@ -21,6 +21,7 @@
 15. A bark doesn't disturb a rival that has no ball, or one that's out of range.
 16. The game never quits with unsaved records without trying to save them, and saying so if it can't.
 17. A thief never drops a ball nearer home than it found it, except by the west fence.
+18. Every book that the game itself wrote still opens.
 
 ## Other rules
 - She doesn't ferry balls home two at a time. She keeps her mouthful while any other ball is out, so the others have to be popped onto the owner's blanket. If she is on the blanket at the last whistle, her mouthful counts too.
@@ -57,5 +58,6 @@
 - A game reads the file only as it starts and as it saves. As an outing ends, it takes in any better records before it judges what's new, even if it can't save.
 - The save as the game ends comes before the terminal is put back, so Ctrl-C or a signal doesn't cut it short. Closing the terminal counts as SIGHUP. If the latest save succeeded, or no outing has ended, quitting leaves the file alone.
 - A variable that's set but empty counts as unset. If something other than a folder is in the way of the book's folder, there's no file: the game starts with an empty book, and can't save.
+- A file with a record that can't be is damaged as a whole, so none of its records is taken in. That holds even if an earlier release copied the record from an edited file into its own save.
 - The book has to be a plain file. Its folder may be a link, but a link from the file to somewhere else counts as unreadable.
 - A save waits up to two seconds for another game's to finish, and then counts as failed.

@@ -19,7 +19,7 @@ pub type App {
   draw: Draw,
   rng: random.Rng,
 }
-  claim @outing.collection.size >= 3
+  claim @outing.collection.size == level.ball_count(@level) and @outing.collection.size >= 3
   // A locked level can't be played.
   claim @book.is_open(@level) and @book.is_open(@mark)
   claim @outing.ticks_left <= level.ticks(@level)

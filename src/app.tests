@@ -152,7 +152,7 @@ pub fn meet_thief(edit app: App) { outing.add_thief(edit app.outing) }
 test "spare barks aren't carried over, and an outing with barks counts toward the records" {
   var app = App.new(1)
   app.proceed()
-  meet_thief(edit app)
+  outing.let_terrier_steal(edit app.outing)
   app.bark()
   expect app.outing.barks_left == 2
   app.play_well()

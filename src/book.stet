@@ -69,7 +69,16 @@ pub fn Scores.beats(self, records: Scores) -> Beaten {
   }
 }
 
+// No more balls are home than the level has, and a time is for all of them, by the last whistle.
+pub fn Scores.is_possible_at(self, at: Level) -> Bool {
+  time = @time else return @balls_home <= level.ball_count(at)
+  @balls_home == level.ball_count(at) and time <= time_of(level.ticks(at))
+}
+
 pub type Book { levels: [Scores; level.hardest] }
+  // A file that breaks this isn't read as a book, and the game can't make one that does.
+  claim every index, records in @levels { records.is_possible_at(index + 1) }
+
 pub Book is Json { is_saved = true }
 
 pub fn Book.empty() -> Book {
@@ -131,6 +140,7 @@ pub fn Book.open_after(self, from: Level) -> Level {
 
 // Returns the book after an outing at this level.
 pub fn Book.including(self, played: Level, scored: Scores) -> Book {
+  proved require scored.is_possible_at(played)
   claim result.records(played).is_best_of(@records(played), scored)
   claim every other: Level {
     if other != played { result.records(other) == @records(other) }

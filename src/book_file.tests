@@ -50,7 +50,17 @@ test "no file is an empty book, and looking makes nothing" {
   expect load() == Book.empty() and Fs.files.is_empty() and not Fs.is_folder("/state")
 }
 
-test "any book reads back as it was saved" (book: Book) {
+// A generated Book would seldom have any records, since few random ones are possible.
+test "any book reads back as it was saved" (outings: [(u8, Size, u16); 6]) {
+  var book = Book.empty()
+  for index, (left_out, juggle, ticks) in outings {
+    at: Level = index + 1
+    (count, limit) = (level.ball_count(at), level.ticks(at))
+    balls_home = count - Int(left_out) % (count + 1)
+    time = if balls_home == count { some(time_of(min(Int(ticks), limit))) } else { none }
+    book = book.including(at, Scores { balls_home, longest_juggle: juggle, time })
+  }
+
   expect save(book) == Save { found: Book.empty(), has_succeeded: true }
   expect load() == book
 }

@@ -33,7 +33,7 @@ pub fn setup(level: Level, draw: Draw) -> Setup {
   claim identical(result.park, draw.park) and result.ticks == ticks(level)
 
   // There are always more balls than her mouth holds.
-  claim result.balls.size >= 3
+  claim result.balls.size == ball_count(level) and result.balls.size >= 3
 
   // She starts at the west end, and can walk home from there.
   claim result.start.x < 10 and result.park.is_open(result.start)

@@ -284,6 +284,12 @@ pub fn add_thief(edit outing: Outing) {
   outing.rivals.push(thief(:terrier, :football, outing.retriever.spot.x + 5, 18))
 }
 
+// The terrier turns up five spots east of her, with the last of the loose balls.
+pub fn let_terrier_steal(edit outing: Outing) {
+  stolen = outing.loose.pop() else panic("a ball is loose")
+  outing.rivals[0] = thief(:terrier, stolen.ball, outing.retriever.spot.x + 5, 18)
+}
+
 fn Outing.add_ball(edit self, loose: Loose) {
   @collection.push(loose.ball)
   @loose.push(loose)
