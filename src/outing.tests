@@ -1,5 +1,5 @@
 import ./park { Obstacle }
-import ./rival { thief }
+import ./rival { about_to_drop, thief }
 
 // She runs east along the row that leads to the blanket, with these balls in her way.
 fn running_from(x: ground.X, balls: [(Ball, ground.X)], ticks: Size = 1000) -> Outing {
@@ -161,6 +161,19 @@ test "a rival turns at once to a nearer ball that another drops" {
 
   while outing.rivals[1].activity is not :resting(_) { outing.tick() }
   expect outing.rivals[0].activity == :chasing(outing.rivals[1].spot)
+}
+
+test "a ball that has just been dropped loses a tie to one that was already lying there" {
+  (older, newer) = each((60, 40), (40, 60))
+  terrier = Rival.new(:terrier, Spot { x: 50, y: 18 })
+  poodle = about_to_drop(:poodle, :football, Spot { x: newer, y: 18 })
+  var outing = sitting_among(0, each([terrier, poodle], [poodle, terrier]))
+  outing.add_ball(lying(:sponge, older, 18))
+  outing.tick()
+  expect outing.rivals.any(rival => rival.activity == :chasing(Spot { x: older, y: 18 }))
+  expect outing.loose == [lying(:sponge, older, 18), lying(:football, newer, 18)]
+  outing.wait(50)
+  expect outing.rivals.filter_map(rival => rival.ball()) == [:sponge]
 }
 
 test "each of three rivals fetches the ball nearest to it, drops it, rests and goes again" {

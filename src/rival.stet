@@ -185,6 +185,13 @@ pub fn Rival.act(edit self, park: Park, edit balls: List<Loose>, edit rng: rando
       and (@ball() is none or any ball in old balls { @has_picked_up(old self, ball) })
   }
 
+  // They stay in the order that they came loose, so one that it drops loses any tie.
+  claim if old @activity is :carrying(ball, to) and old @spot == to {
+    balls == old balls + [Loose.lying(ball, to)]
+  } else {
+    balls == old balls or any at in 0..(old balls).size { balls == (old balls).without(at) }
+  }
+
   match @activity {
     :watching | :chasing(_) => @chase(park, edit balls, edit rng)
     :carrying(ball, to) => if @spot == to {

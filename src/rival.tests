@@ -264,3 +264,8 @@ test "it gets its ball in time, while another rolls about" {
 pub fn thief(breed: Breed, ball: Ball, x: ground.X, y: ground.Y) -> Rival {
   Rival { breed, spot: Spot { x, y }, activity: :carrying(ball, Spot { x: 6, y }) }
 }
+
+// A rival that will drop its ball here at its next turn.
+pub fn about_to_drop(breed: Breed, ball: Ball, spot: Spot) -> Rival {
+  Rival { breed, spot, activity: :carrying(ball, spot) }
+}
