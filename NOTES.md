@@ -1,7 +1,7 @@
 # Notes
 
 ## Open questions
-- Where should a barked ball land if the spot 6 east of the thief is in an obstacle, sealed off or past the fence? The ticket makes no exception, but rule 4 outranks it. For now the ball falls short, on the farthest open spot due east, which may be the thief's own.
+None.
 
 ## Rules that always hold
 1. Her mouth never holds more than two balls.
@@ -35,12 +35,12 @@
 - On a straight run she sidesteps a corner without changing her aim. On a diagonal one she turns to follow whatever she meets, even a corner. She sits if she meets a wall head on.
 - A loose ball is home as soon as it touches the blanket, hem included, and stays there. An outing ends early once every ball is home.
 - Dogs don't block each other or the balls, and balls don't collide.
-- The nearest ball on foot has the shortest walk over open ground, by the steps that a dog can take. A straight step counts 1, and a diagonal step 1.4. Of two with equal walks, a rival takes the one that has been loose longer.
+- The nearest ball on foot has the shortest walk over open ground, by the steps that a dog can take. A straight step counts 1, and a diagonal step 1.4. Of two with equal walks, a rival takes the one that has been loose longer, so one that has just been dropped loses.
 - A rival follows a shortest walk to its ball. It chooses again at every tick, so it turns when a nearer ball stops.
 - A ball that hasn't been touched yet, or that a rival has dropped, counts as stopped.
 - Snatching a ball from a rival is a grab like any other, and the rival then rests.
 - A bark startles every rival that's carrying a ball within 20 spots of her, as the crow flies, whatever is between them. Exactly 20 counts. Each rests where it is, as if she had robbed it.
-- A startled rival's ball lands stopped, 6 spots due east of it, and flies over anything in between. If that isn't open ground, it lands on the farthest open spot short of there. One that lands on the blanket is home at the next tick, before any dog can take it.
+- A startled rival's ball lands stopped, 6 spots due east of it, and flies over anything in between. If that isn't open ground, it falls short, on the farthest open spot due east, which may be the thief's own. The bark is spent all the same. One that lands on the blanket is home at the next tick, before any dog can take it.
 - With several thieves, the terrier's ball lands first, then the poodle's, then the dachshund's, all for one bark.
 - A bark changes nothing about her mouth, her run, the juggle or the clock. With no thief in range, or no barks left, F does nothing and costs nothing.
 - Every outing starts with three barks, also after R. F may be small or capital, and works only while she's playing.
