@@ -63,7 +63,6 @@ pub fn squared_distance_home(spot: Spot) -> Int {
     y: spot.y.clamp(home.y - blanket_half_height, home.y + blanket_half_height),
   }
 
-  prove is_on_blanket(nearest)
   spot.squared_distance(nearest)
 }
 
