@@ -282,8 +282,6 @@ fn Outing.move_rivals(edit self) {
     if not had_ball[at] {
       spec partway = @field()
       @rivals[at].act(@park, edit @loose, edit @rng)
-      // This step keeps the proof quick.
-      prove @rivals[at].has_had_turn(partway.rivals[at])
       proof one_more_turn(before, partway, @field(), @park, at)
     }
   }

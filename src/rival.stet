@@ -83,6 +83,7 @@ spec fn is_west_end_clear(park: Park) -> Bool {
 
 // This is `before` after exactly one tick of whatever it was doing.
 pub spec fn Rival.has_had_turn(self, before: Rival) -> Bool {
+  opaque
   is_still = @spot == before.spot
   @breed == before.breed and match before.activity {
     :watching | :chasing(_) => match @activity {
