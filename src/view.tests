@@ -10,10 +10,12 @@ with Env = environment(), Log = FakeLog.new(), Fs, Disk, FileInfo, FileControl =
 
 type Game { state: App, session: ui.Session }
 
-fn Game.screen(edit self) -> Text {
+fn Game.frame(edit self) -> tui.Frame {
   edit state = @state
-  @session.render((edit provider) => with ui.View = edit provider { show(edit state) }).text()
+  @session.render((edit provider) => with ui.View = edit provider { show(edit state) })
 }
+
+fn Game.screen(edit self) -> Text { @frame().text() }
 
 fn Game.press(edit self, keys: Str) {
   @session.send_keys(keys, uses_alt: false)
@@ -575,4 +577,55 @@ test "Woof! doesn't outlast its outing" {
   game.press("\x1b")
   game.press("r\r")
   expect game.state.phase == :playing and not game.screen().contains("Woof!")
+}
+
+test "the commentary follows a first run east, from the first ball to a juggle of five" {
+  var game = new_game(7)
+  game.press("\r")
+  expect game.commentary() == "Run over a ball to pick it up."
+  game.press("d")
+  while game.state.outing.mouth.held.size < 2 { game.wait(1) }
+  expect game.commentary() == "Her mouth is full. Get behind a ball, and run at it toward home."
+  while game.state.outing.juggle < 1 { game.wait(1) }
+  expect game.commentary() == "Pop! Grab another while a ball is still rolling."
+  while 1 <= game.state.outing.juggle < 5 { game.wait(1) }
+  expect game.state.outing.juggle == 5 and game.commentary() == "She's juggling!"
+}
+
+test "the scoreboard's clock is in reverse video for the last ten seconds" {
+  (ticks_left, clock, is_reversed) = each((401, "Whistle 11s", false), (400, "Whistle 10s", true))
+  var game = after_pressing("")
+  while game.state.outing.ticks_left > ticks_left { game.state.tick() }
+  expect game.frame().runs()[0].first_where(run => run.text.contains(clock)) is some(shown)
+    and shown.style == Style { reverse: is_reversed }
+}
+
+test "the results say that three balls of four will do" {
+  var game = new_game(book: open_to(2))
+  game.press("\r")
+  end_with(edit game.state, 3, juggle: 0, ticks: 3600)
+  expect game.card().has("That'll do, though she keeps looking back for the rest.")
+  expect game.card().has("Balls home 3 of 4 record 3 New record")
+}
+
+test "a running key works with Shift, and does nothing with Ctrl or Alt" {
+  (ctrl_right, alt_right, ctrl_d, shift_right) = ("\x1b[1;5C", "\x1b[1;3C", "\x04", "\x1b[1;2C")
+  var game = after_pressing(each(ctrl_right, alt_right, ctrl_d))
+  game.wait(5)
+  expect game.state.phase == :playing and game.state.outing.ticks_left == 75 * 40 - 5
+  expect not game.state.outing.retriever.is_running
+  game.press(shift_right)
+  expect game.state.outing.retriever.is_running and game.state.outing.retriever.heading == :east
+}
+
+test "the game is centered in a large window, and is no wider than the park" {
+  (size, top, bottom, left, right) = each(((300, 50), 13, 36, 48, 251), ((204, 24), 0, 23, 0, 203))
+  var game = after_pressing("")
+  game.session.resize(size)
+  screen = game.screen()
+  lines = screen.lines()
+  expect lines.find_where(line => not line.is_blank()) == top
+  expect lines.find_last_where(line => not line.is_blank()) == bottom
+  map = lines[top + 1].char_list()
+  expect map.find('·') == left and map.find_last_where(cell => cell != ' ') == right
 }
