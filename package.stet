@@ -5,3 +5,9 @@ limits src/main.stet
   may edit $XDG_STATE_HOME/room-for-two-balls, $HOME/.local/state/room-for-two-balls
   may run nothing
   only src/book_file may use files
+
+// This script lays out books and links for the built game, in the empty folder that it starts in.
+limits test/run.stet
+  may edit .
+  may run $PROGRAM *
+  only test/run may use files

@@ -98,8 +98,22 @@ test "with no seed, the park is new each time" {
   expect first_park([], luck: 1) != first_park([], luck: 2)
 }
 
-test "a seed that isn't a number is refused" {
-  Env.arguments = ["--seed", "rex"]
+test "the smallest and the largest seed each start a game" {
+  run_as_written()
+  Env.arguments = ["--seed", each("0", "18446744073709551615")]
+  Stdin.after(1s, "l")
+  expect main() == 0 and last_frame().text().contains("level 1")
+}
+
+test "a bad seed or an unknown option is refused, before the book is read" {
+  if each(false, true) { Fs.write_file(path, "woof") }
+  Env.arguments = each<List<Text>>(
+    ["--seed", "rex"],
+    ["--seed", "-1"],
+    ["--seed", "18446744073709551616"],
+    ["--seed"],
+    ["--fetch"],
+  )
   expect main() == 2 and Stdout.out.is_empty()
 }
 
@@ -131,6 +145,21 @@ test "a book with records at their limits opens at level 6" {
   )
   Stdin.after(1s, "l")
   expect main() == 0 and last_frame().text().contains("level 6")
+}
+
+test "a book of 65,536 bytes opens, and one of 65,537 is named and left as it is" {
+  run_as_written()
+  size = each(65_536, 65_537)
+  contents = json.encode(at_level_1(3, 17, 161)).pad_end(size)
+  Fs.write_file(path, contents)
+  Stdin.after(1s, "l")
+  if size == 65_536 {
+    expect main() == 0 and last_frame().text().contains("level 2")
+  } else {
+    expect main() == 1 and Log.lines.any(line => line.contains(path)) and Stdout.out.is_empty()
+  }
+
+  expect Fs.files[path] == contents.bytes
 }
 
 test "looking at an empty book and quitting makes no file" {

@@ -1,7 +1,7 @@
-// Runs the real main twice on a simulated machine. Its fakes can't share a file with main.tests's.
+// Runs the real main on a simulated machine. Its fakes can't share a file with main.tests's.
 import io
 import extra/tui
-import server/scenarios { HostProcess, becomes_true, start_command, wait, write_file }
+import server/scenarios { HostProcess, becomes_true, run_command, start_command, wait, write_file }
 import ./app { App }
 import ./book
 import ./book_file { path }
@@ -68,5 +68,14 @@ test "L saves the records that a failed save left out, and the next run has them
     second = start_command("", has_terminal: true)
     second.type_text("b")
     expect becomes_true(1s, () => is_showing(second, "Level 1    0             8 "))
+  })
+}
+
+// This isn't in main.tests, because --help ends the process from inside main.
+test "--help prints the usage, before the book is read" with scenarios {
+  scenarios.run(main.main, autostart: false, settings: ["XDG_STATE_HOME=/state"], () => {
+    if each(false, true) { write_file(path, "woof") }
+    help = run_command("--help")
+    expect help.exit_code == 0 and help.stdout.starts_with("usage: room-for-two-balls")
   })
 }

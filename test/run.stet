@@ -2,43 +2,96 @@
 //
 // Keep this to starting, a key or two and quitting. Test whole screens with a ui.Session.
 import exec
-import net
+import file_details
+import io
 import settings
 import tasks
 import extra/tui
 
-// Plays the program's output on `screen`, which is a terminal emulator, until that shows `text`.
-fn wait_for(terminal: net.Conn, edit screen: tui.Pane, text: Str) {
-  while not screen.frame(0).text().contains(text) {
-    output = tasks.limit_waits(10s, () => terminal.next()) catch _ { none }
-    _ = screen.push(output else panic("it didn't show {text}, but {screen.frame(0).text()}"))
-  }
-}
+// `screen` is a terminal emulator, on which the program's output is played.
+type Game { child: exec.Child, screen: tui.Pane }
 
-fn main() {
+// The script starts in an empty folder, and a `state_folder` in that keeps the game away from the
+// player's own book.
+fn Game.start(state_folder: Setting) -> Game {
   program = settings.program("PROGRAM") else panic("PROGRAM isn't set")
   options = exec.Start {
     input: :terminal,
     output: :terminal,
+    error: :terminal,
     rows: 24,
     columns: 80,
-    // The script starts in an empty folder, and this keeps the game away from the player's own
-    // book.
-    settings: [exec.EnvVar { name: "XDG_STATE_HOME", value: "state" }],
+    settings: [exec.EnvVar { name: "XDG_STATE_HOME", value: state_folder }],
     input_permit: exec.any_input(),
   }
 
   :started(child) = exec.start(program, options) else panic("it didn't start")
-  terminal = Exec.stream(child, :input) else panic("it has no terminal")
-  var screen = tui.Pane.new(80, 24, 0)
-  wait_for(terminal, edit screen, "Room for Two Balls")
-  terminal.add("\rd".bytes)
-  wait_for(terminal, edit screen, "(best 1)")
-  terminal.add("\x1b".bytes)
-  wait_for(terminal, edit screen, "Paused")
-  terminal.add("l".bytes)
+  Game { child, screen: tui.Pane.new(80, 24, 0) }
+}
 
+fn Game.press(self, keys: Str) {
+  terminal = Exec.stream(@child, :input) else panic("it has no terminal")
+  terminal.add(keys.bytes)
+}
+
+// Returns none once the program has ended.
+fn Game.next_output(self) -> List<u8>? {
+  terminal = Exec.stream(@child, :input) else panic("it has no terminal")
+  tasks.limit_waits(10s, () => terminal.next())
+}
+
+fn Game.wait_for(edit self, text: Str) {
+  while not @screen.frame(0).text().contains(text) {
+    output = @next_output() catch _ { none }
+    _ = @screen.push(output else panic("it didn't show {text}, but {@screen.frame(0).text()}"))
+  }
+}
+
+fn Game.wait_for_exit(edit self, status: Int) {
   // Read to the end, since it can't end while the terminal's buffer is full.
-  while tasks.limit_waits(10s, () => terminal.next()) is not none {}
-  if not exec.wait_for_end(child) is :exited(0) { panic("it didn't end cleanly") }
+  while @next_output() is not none {}
+  if not (exec.wait_for_end(@child) is :exited(code) and code == status) {
+    panic("it didn't exit with status {status}")
+  }
+}
+
+fn check_a_first_pop() {
+  var game = Game.start("state")
+  game.wait_for("Room for Two Balls")
+  game.press("\rd")
+  game.wait_for("(best 1)")
+  game.press("\x1b")
+  game.wait_for("Paused")
+  game.press("l")
+  game.wait_for_exit(0)
+}
+
+// It's the limits in package.stet that refuse a link, and only the built program has those.
+fn check_links_to_a_book() {
+  book = `{"levels":[{"balls_home":3,"longest_juggle":17,"time":16.1}`
+    + `,{"balls_home":0,"longest_juggle":0}`.repeat(5)
+    + "]}"
+  io.make_folders("elsewhere")
+  io.save("elsewhere/book", book)
+
+  io.make_folders("folder-link")
+  file_details.make_symlink("../elsewhere", "folder-link/room-for-two-balls")
+  var opened = Game.start("folder-link")
+  opened.wait_for("level 2")
+  opened.press("l")
+  opened.wait_for_exit(0)
+
+  link: Path = "file-link/room-for-two-balls/book"
+  io.make_folders("file-link/room-for-two-balls")
+  file_details.make_symlink("../../elsewhere/book", link)
+  var refused = Game.start("file-link")
+  refused.wait_for(`room-for-two-balls: "file-link/room-for-two-balls/book"`)
+  refused.wait_for_exit(1)
+  if file_details.link_target(link) != "../../elsewhere/book".bytes { panic("the link changed") }
+  if io.read_text("elsewhere/book") != book { panic("the book changed") }
+}
+
+fn main() {
+  check_a_first_pop()
+  check_links_to_a_book()
 }
