@@ -1,4 +1,6 @@
 // The other dogs, who run off with any ball that stops.
+part chase_proof, rival_rules
+
 import random
 import ./ball { Ball, Loose, rolling }
 import ./ground { Heading, Spot }
@@ -32,107 +34,6 @@ pub fn Rival.new(breed: Breed, spot: Spot) -> Rival { Rival { breed, spot } }
 
 pub fn Rival.ball(self) -> Ball? {
   if @activity is :carrying(ball, _) { ball } else { none }
-}
-
-// It's on open ground, as is the place that it's taking a ball to, and its routes are for this
-// park.
-pub spec fn Rival.knows_its_way(self, park: Park) -> Bool {
-  park.is_open(@spot)
-    and (if @activity is :carrying(_, to) { park.is_open(to) } else { true })
-    and every routes in @routes { park.is_mapped_by(routes) }
-}
-
-pub spec fn Rival.is_free(self) -> Bool { @activity is :watching | :chasing(_) }
-
-// It has run for one tick at its breed's speed, and any step that it took shortened its way there.
-spec fn Rival.has_run_toward(self, before: Rival, goal: Spot) -> Bool {
-  opaque
-  has_stepped = @spot != before.spot
-  @stride.follows(before.stride, @breed.speed, before.heading, has_stepped)
-    and if has_stepped {
-      before.spot.neighbor(@heading) == @spot and any routes in @routes {
-        routes.goal == goal
-          and routes.length_from(before.spot) is some(far)
-          and routes.length_from(@spot) is some(near)
-          and near < far
-      }
-    } else {
-      true
-    }
-}
-
-pub spec fn Rival.is_starting_to_rest(self) -> Bool {
-  @activity is :resting(ticks) and ticks == @breed.rest_seconds * ticks_per_second
-}
-
-// A ball that's carried between these spots gets no nearer home, unless it was by the west fence.
-spec fn is_no_help(from: Spot, to: Spot) -> Bool {
-  opaque
-  from.x <= 6 or squared_distance_home(to) >= squared_distance_home(from)
-}
-
-// It gets farther from home, or else it was by the west fence and ends up 6 spots from that.
-spec fn is_a_setback(from: Spot, to: Spot) -> Bool {
-  opaque
-  if from.x <= 6 { to.x == 6 } else { squared_distance_home(to) > squared_distance_home(from) }
-}
-
-spec fn is_west_end_clear(park: Park) -> Bool {
-  every spot: Spot { spot.x != 6 or park.is_open(spot) }
-}
-
-// This is `before` after exactly one tick of whatever it was doing.
-pub spec fn Rival.has_had_turn(self, before: Rival) -> Bool {
-  opaque
-  is_still = @spot == before.spot
-  @breed == before.breed and match before.activity {
-    :watching | :chasing(_) => match @activity {
-      :chasing(target) => @has_run_toward(before, target)
-      :watching => is_still
-      :carrying(_, to) => is_still and is_no_help(@spot, to)
-      :resting(_) => false
-    }
-    :carrying(_, to) if before.spot == to => is_still and @is_starting_to_rest()
-    :carrying(_, to) => @activity == before.activity and @has_run_toward(before, to)
-    :resting(ticks) if ticks <= 1 => is_still and @activity == :watching
-    :resting(ticks) => is_still and @activity is :resting(left) and left == ticks - 1
-  }
-}
-
-pub spec fn Rival.has_picked_up(self, before: Rival, ball: Loose) -> Bool {
-  before.is_free() and before.spot == ball.spot and @ball() == ball.ball and not ball.is_rolling()
-}
-
-pub spec fn Rival.is_about_to_drop(self, ball: Loose) -> Bool {
-  @activity == :carrying(ball.ball, @spot) and ball == Loose.lying(ball.ball, @spot)
-}
-
-// Where the balls that have stopped are, beginning with the one that has been loose longest.
-fn stopped_spots(balls: [Loose]) -> List<Spot> {
-  claim every at, ball in balls {
-    ball.is_rolling() or result.get(balls[..at].count(older => not older.is_rolling())) == ball.spot
-  }
-
-  prove every at in 0..balls.size { balls == balls[..at] + [balls[at]] + balls[at + 1..] }
-  balls.filter(ball => not ball.is_rolling()).map(ball => ball.spot)
-}
-
-// No other spot is nearer on foot than this one, and none that's as near comes before it.
-spec fn is_first_choice(park: Park, spots: [Spot], from: Spot, at: Int) -> Bool {
-  0 <= at < spots.size and every other_at, other in spots {
-    if other_at < at {
-      park.distance(from, spots[at]) < park.distance(from, other)
-    } else {
-      park.distance(from, spots[at]) <= park.distance(from, other)
-    }
-  }
-}
-
-// A ball has stopped at `target`, and none has stopped any nearer on foot.
-pub spec fn is_nearest_stopped(park: Park, balls: [Loose], from: Spot, target: Spot) -> Bool {
-  (any ball in balls { ball.spot == target and not ball.is_rolling() }) and every other in balls {
-    other.is_rolling() or park.distance(from, target) <= park.distance(from, other.spot)
-  }
 }
 
 // Moves the rival on by one tick. It chooses its ball again at each one.
@@ -214,16 +115,6 @@ pub fn Rival.surrender(edit self) -> Ball? {
   ball
 }
 
-// For claims, which can't call a method that edits.
-pub fn Rival.after_surrender(self) -> Rival {
-  claim never panics
-  claim if @ball() is not none { result.is_starting_to_rest() and result.spot == @spot }
-
-  var rival = self
-  _ = rival.surrender()
-  rival
-}
-
 fn Rival.rest(edit self) { @activity = :resting(@breed.rest_seconds * ticks_per_second) }
 
 fn Rival.chase(edit self, park: Park, edit balls: List<Loose>, edit rng: random.Rng) {
@@ -251,6 +142,16 @@ fn Rival.chase(edit self, park: Park, edit balls: List<Loose>, edit rng: random.
     @activity = :chasing(target)
     @run_along(@routes[at], park)
   }
+}
+
+// Where the balls that have stopped are, beginning with the one that has been loose longest.
+fn stopped_spots(balls: [Loose]) -> List<Spot> {
+  claim every at, ball in balls {
+    ball.is_rolling() or result.get(balls[..at].count(older => not older.is_rolling())) == ball.spot
+  }
+
+  prove every at in 0..balls.size { balls == balls[..at] + [balls[at]] + balls[at + 1..] }
+  balls.filter(ball => not ball.is_rolling()).map(ball => ball.spot)
 }
 
 // Leaves it with the routes to just these goals. A search covers the whole park, so it searches
@@ -309,50 +210,4 @@ fn Rival.run_along(edit self, routes: Frozen<Routes>, park: Park) {
   @heading = routes.heading_from(@spot) else panic("open ground is connected")
   @spot = park.step(@spot, @heading) else panic("a route stays on open ground")
   proof step_gains_no_more(park, from, @heading, @spot, routes.goal)
-}
-
-// A proof that a free rival gets to the nearest stopped ball and picks it up. `ticks` has the loose
-// balls at each tick, and the stopped ones stay at `spots`, whatever the rest do.
-pub fn gets_its_ball(
-  start: Rival,
-  park: Park,
-  spots: [Spot],
-  nearest: Size,
-  ticks: [List<Loose>],
-  edit rng: random.Rng,
-) -> Bool {
-  proved require start.is_free() and start.knows_its_way(park)
-  proved require is_first_choice(park, spots, start.spot, nearest)
-  proved require every balls in ticks {
-    stopped_spots(balls) == spots and every ball in balls { park.is_open(ball.spot) }
-  }
-
-  // The slowest breed needs about 11 ticks for a step, which gains at least 10.
-  claim if ticks.size > 2 * park.distance(start.spot, spots[nearest]) + 12 { result }
-
-  target = spots[nearest]
-  var rival = start
-  for tick, loose in ticks {
-    invariant rival.is_free() and rival.knows_its_way(park)
-    invariant is_first_choice(park, spots, rival.spot, nearest)
-    invariant 130 * tick
-      <= rival.stride.progress
-        + 142 * (park.distance(start.spot, target) - park.distance(rival.spot, target))
-
-    spec before = rival
-    var balls = copy loose
-    rival.act(park, edit balls, edit rng)
-    if rival.ball() is not none { return rival.spot == target }
-    prove rival.activity == :chasing(target)
-    prove every other in spots {
-      if rival.spot != before.spot {
-        park.distance(before.spot, other)
-          <= step_length(rival.heading) + park.distance(rival.spot, other)
-      }
-    } by {
-      step_gains_no_more(park, before.spot, rival.heading, rival.spot, other)
-    }
-  }
-
-  false
 }

@@ -1,0 +1,104 @@
+// The terms that the claims about a rival use. The game runs none of this. It says again some of
+// what rival.stet does, and has to stay separate, or one slip would change both.
+part of rival
+
+// It's on open ground, as is the place that it's taking a ball to, and its routes are for this
+// park.
+pub spec fn Rival.knows_its_way(self, park: Park) -> Bool {
+  park.is_open(@spot)
+    and (if @activity is :carrying(_, to) { park.is_open(to) } else { true })
+    and every routes in @routes { park.is_mapped_by(routes) }
+}
+
+pub spec fn Rival.is_free(self) -> Bool { @activity is :watching | :chasing(_) }
+
+pub spec fn Rival.is_starting_to_rest(self) -> Bool {
+  @activity is :resting(ticks) and ticks == @breed.rest_seconds * ticks_per_second
+}
+
+// For claims, which can't call a method that edits.
+pub fn Rival.after_surrender(self) -> Rival {
+  claim never panics
+  claim if @ball() is not none { result.is_starting_to_rest() and result.spot == @spot }
+
+  var rival = self
+  _ = rival.surrender()
+  rival
+}
+
+// This is `before` after exactly one tick of whatever it was doing.
+pub spec fn Rival.has_had_turn(self, before: Rival) -> Bool {
+  opaque
+  is_still = @spot == before.spot
+  @breed == before.breed and match before.activity {
+    :watching | :chasing(_) => match @activity {
+      :chasing(target) => @has_run_toward(before, target)
+      :watching => is_still
+      :carrying(_, to) => is_still and is_no_help(@spot, to)
+      :resting(_) => false
+    }
+    :carrying(_, to) if before.spot == to => is_still and @is_starting_to_rest()
+    :carrying(_, to) => @activity == before.activity and @has_run_toward(before, to)
+    :resting(ticks) if ticks <= 1 => is_still and @activity == :watching
+    :resting(ticks) => is_still and @activity is :resting(left) and left == ticks - 1
+  }
+}
+
+// It has run for one tick at its breed's speed, and any step that it took shortened its way there.
+spec fn Rival.has_run_toward(self, before: Rival, goal: Spot) -> Bool {
+  opaque
+  has_stepped = @spot != before.spot
+  @stride.follows(before.stride, @breed.speed, before.heading, has_stepped)
+    and if has_stepped {
+      before.spot.neighbor(@heading) == @spot and any routes in @routes {
+        routes.goal == goal
+          and routes.length_from(before.spot) is some(far)
+          and routes.length_from(@spot) is some(near)
+          and near < far
+      }
+    } else {
+      true
+    }
+}
+
+// A ball has stopped at `target`, and none has stopped any nearer on foot.
+pub spec fn is_nearest_stopped(park: Park, balls: [Loose], from: Spot, target: Spot) -> Bool {
+  (any ball in balls { ball.spot == target and not ball.is_rolling() }) and every other in balls {
+    other.is_rolling() or park.distance(from, target) <= park.distance(from, other.spot)
+  }
+}
+
+// No other spot is nearer on foot than this one, and none that's as near comes before it.
+spec fn is_first_choice(park: Park, spots: [Spot], from: Spot, at: Int) -> Bool {
+  0 <= at < spots.size and every other_at, other in spots {
+    if other_at < at {
+      park.distance(from, spots[at]) < park.distance(from, other)
+    } else {
+      park.distance(from, spots[at]) <= park.distance(from, other)
+    }
+  }
+}
+
+// A ball that's carried between these spots gets no nearer home, unless it was by the west fence.
+spec fn is_no_help(from: Spot, to: Spot) -> Bool {
+  opaque
+  from.x <= 6 or squared_distance_home(to) >= squared_distance_home(from)
+}
+
+// It gets farther from home, or else it was by the west fence and ends up 6 spots from that.
+spec fn is_a_setback(from: Spot, to: Spot) -> Bool {
+  opaque
+  if from.x <= 6 { to.x == 6 } else { squared_distance_home(to) > squared_distance_home(from) }
+}
+
+spec fn is_west_end_clear(park: Park) -> Bool {
+  every spot: Spot { spot.x != 6 or park.is_open(spot) }
+}
+
+pub spec fn Rival.has_picked_up(self, before: Rival, ball: Loose) -> Bool {
+  before.is_free() and before.spot == ball.spot and @ball() == ball.ball and not ball.is_rolling()
+}
+
+pub spec fn Rival.is_about_to_drop(self, ball: Loose) -> Bool {
+  @activity == :carrying(ball.ball, @spot) and ball == Loose.lying(ball.ball, @spot)
+}
