@@ -121,20 +121,6 @@ pub fn Park.step(self, from: Spot, heading: Heading) -> Spot? {
   if @is_open(next) { next } else { none }
 }
 
-// These routes start from every open spot, and from no other. If they take all eight moves, each
-// is as short as any walk to their goal.
-pub spec fn Park.is_mapped_by(self, routes: Routes) -> Bool {
-  opaque
-  every spot: Spot {
-    routes.has(spot) == @is_open(spot)
-      and if routes.moves == :all_eight and routes.length_from(spot) is some(length) {
-        length == @distance(spot, routes.goal)
-      } else {
-        true
-      }
-  }
-}
-
 pub fn Park.routes_to(self, goal: Spot, moves: Moves) -> Routes {
   claim result.goal == goal and result.moves == moves
   claim if @is_open(goal) { @is_mapped_by(result) }
@@ -191,66 +177,4 @@ pub fn Park.landing_east_of(self, from: Spot, distance: Size) -> Spot {
   }
 
   from
-}
-
-// Where these steps lead, or none if one of them is blocked.
-spec fn walk(park: Park, from: Spot, steps: [Heading]) -> Spot? {
-  first = steps.first() else return from
-  walk(park, try park.step(from, first), steps[1..])
-}
-
-spec fn reversed(heading: Heading) -> Heading { Heading.all[(Int(heading) + 4) % 8] }
-
-// The steps from one open spot to another, by way of home.
-spec fn way(park: Park, from: Spot, to: Spot) -> [Heading] {
-  decreases (park.ways_home.length_from(from) else 0) + (park.ways_home.length_from(to) else 0)
-
-  if park.ways_home.heading_from(from) is some(heading) and from.neighbor(heading) is some(next) {
-    [heading] + way(park, next, to)
-  } else if park.ways_home.heading_from(to) is some(heading)
-      and to.neighbor(heading) is some(next) {
-    way(park, from, next) + [reversed(heading)]
-  } else {
-    []
-  }
-}
-
-proof fn one_more_step(park: Park, from: Spot, steps: [Heading], last: Heading) {
-  claim if walk(park, from, steps) is some(end) {
-    walk(park, from, steps + [last]) == park.step(end, last)
-  }
-
-  if steps.first() is some(first) and park.step(from, first) is some(next) {
-    one_more_step(park, next, steps[1..], last)
-  }
-}
-
-// In any park, every open spot can be walked to from every other.
-pub proof fn open_ground_is_connected(park: Park, from: Spot, to: Spot) {
-  require park.is_open(from) and park.is_open(to)
-  claim walk(park, from, way(park, from, to)) == to
-  decreases (park.ways_home.length_from(from) else 0) + (park.ways_home.length_from(to) else 0)
-
-  if park.ways_home.heading_from(from) is some(heading) and from.neighbor(heading) is some(next) {
-    open_ground_is_connected(park, next, to)
-  } else if park.ways_home.heading_from(to) is some(heading)
-      and to.neighbor(heading) is some(next) {
-    open_ground_is_connected(park, from, next)
-    one_more_step(park, from, way(park, from, next), reversed(heading))
-  }
-}
-
-// A search that stops only where open ground does reaches an open spot just if it reaches home.
-proof fn reaches_all_or_none(park: Park, routes: Routes, spot: Spot) {
-  require park.is_open(spot)
-  require every from: Spot, next: Spot {
-    if routes.has(from) and from.is_beside(next) and park.is_open(next) { routes.has(next) }
-  }
-
-  claim routes.has(spot) == routes.has(home)
-  decreases park.ways_home.length_from(spot) else 0
-
-  if spot != home and spot.neighbor(park.ways_home.next_step(spot)) is some(next) {
-    reaches_all_or_none(park, routes, next)
-  }
 }
