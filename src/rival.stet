@@ -15,6 +15,12 @@ pub table Breed | speed: Speed | carry_distance: Int | rest_seconds: Size {
   dachshund     | 130          | 10                  | 7
 }
 
+// A rival carries no ball west of this column, so that the retriever can get behind it.
+const drop_column = 6
+
+// For the same reason, it aims to leave this many rows between a ball and the north or south fence.
+const fence_gap = 6
+
 pub type Activity =
   | watching
   | chasing(target: Spot)
@@ -68,8 +74,8 @@ pub fn Rival.act(edit self, park: Park, edit balls: List<Loose>, edit rng: rando
   }
 
   // It takes a ball farther from home, or out from the west fence.
-  claim if (old self).is_free() and @activity is :carrying(_, to) and is_west_end_clear(park) {
-    is_a_setback(@spot, to)
+  claim if (old self).is_free() and @activity is :carrying(_, to) and is_drop_column_open(park) {
+    goes_farther_from_home(@spot, to)
   }
 
   // It never spoils a juggle by touching a rolling ball.
@@ -169,29 +175,45 @@ fn Rival.plan(edit self, goals: [Spot], moves: Moves, park: Park) {
   })
 }
 
-// That's farther from home, and clear of the fence so that the retriever can get behind the ball.
+// Chooses where to drop the ball that it has just picked up.
 fn Rival.hiding_place(self, park: Park, edit rng: random.Rng) -> Spot {
   claim if park.is_open(@spot) { park.is_open(result) }
-  claim is_no_help(@spot, result)
-  claim if is_west_end_clear(park) { is_a_setback(@spot, result) }
+  claim goes_no_nearer_home(@spot, result)
+  claim if is_drop_column_open(park) { goes_farther_from_home(@spot, result) }
 
-  margin = 6
-  x = max(min(@spot.x, home.x) - @breed.carry_distance, margin)
-  y = rng.between(margin, ground.height - 1 - margin)
-  usual = park.open_spot_near(Spot { x, y })
-  so_far = squared_distance_home(@spot)
-  prove if @spot.x > margin { squared_distance_home(Spot { x: margin, y }) > so_far }
-  if @spot.x <= margin or squared_distance_home(usual) > so_far { return usual }
-
-  // From north or south of the blanket, a little way west can be nearer to it.
-  for farther_x in reverse margin..x {
-    invariant if is_west_end_clear(park) { farther_x > margin }
-
-    place = Spot { x: farther_x, y }
-    if park.is_open(place) and squared_distance_home(place) > so_far { return place }
+  wanted = Spot {
+    x: max(min(@spot.x, home.x) - @breed.carry_distance, drop_column),
+    y: rng.between(fence_gap, ground.height - 1 - fence_gap),
   }
 
-  @spot  // It's walled in, which never happens in a level's park.
+  usual = park.open_spot_near(wanted)
+  prove if @spot.x > drop_column { @is_nearer_home_than(Spot { ..wanted, x: drop_column }) }
+  if @spot.x <= drop_column or @is_nearer_home_than(usual) {
+    usual
+  } else {
+    // From north or south of the blanket, a little way west can be nearer to it. A rival that's
+    // walled in leaves the ball where it is, which never happens in a level's park.
+    @far_enough_west_of(wanted, park) else @spot
+  }
+}
+
+// Returns the first open spot due west of `start` that's farther from home than the rival is.
+fn Rival.far_enough_west_of(self, start: Spot, park: Park) -> Spot? {
+  spec last = Spot { ..start, x: drop_column }
+  for x in reverse drop_column..start.x {
+    invariant if start.x > drop_column and park.is_open(last) and @is_nearer_home_than(last) {
+      x > drop_column
+    }
+
+    place = Spot { ..start, x }
+    if park.is_open(place) and @is_nearer_home_than(place) { return place }
+  }
+
+  none
+}
+
+fn Rival.is_nearer_home_than(self, place: Spot) -> Bool {
+  squared_distance_home(@spot) < squared_distance_home(place)
 }
 
 fn Rival.run_along(edit self, routes: Frozen<Routes>, park: Park) {

@@ -34,7 +34,7 @@ pub spec fn Rival.has_had_turn(self, before: Rival) -> Bool {
     :watching | :chasing(_) => match @activity {
       :chasing(target) => @has_run_toward(before, target)
       :watching => is_still
-      :carrying(_, to) => is_still and is_no_help(@spot, to)
+      :carrying(_, to) => is_still and goes_no_nearer_home(@spot, to)
       :resting(_) => false
     }
     :carrying(_, to) if before.spot == to => is_still and @is_starting_to_rest()
@@ -79,19 +79,21 @@ spec fn is_first_choice(park: Park, spots: [Spot], from: Spot, at: Int) -> Bool 
   }
 }
 
-// A ball that's carried between these spots gets no nearer home, unless it was by the west fence.
-spec fn is_no_help(from: Spot, to: Spot) -> Bool {
+// The rule for where a ball is carried has two forms. This is the weaker, which holds in any park:
+// the ball gets no nearer home, unless it was by the west fence.
+spec fn goes_no_nearer_home(from: Spot, to: Spot) -> Bool {
   opaque
   from.x <= 6 or squared_distance_home(to) >= squared_distance_home(from)
 }
 
-// It gets farther from home, or else it was by the west fence and ends up 6 spots from that.
-spec fn is_a_setback(from: Spot, to: Spot) -> Bool {
+// This is the stronger, which holds if the drop column is open: the ball gets farther from home, or
+// else it was by the west fence and ends up in that column.
+spec fn goes_farther_from_home(from: Spot, to: Spot) -> Bool {
   opaque
   if from.x <= 6 { to.x == 6 } else { squared_distance_home(to) > squared_distance_home(from) }
 }
 
-spec fn is_west_end_clear(park: Park) -> Bool {
+spec fn is_drop_column_open(park: Park) -> Bool {
   every spot: Spot { spot.x != 6 or park.is_open(spot) }
 }
 
