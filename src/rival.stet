@@ -48,29 +48,14 @@ pub fn Rival.act(edit self, park: Park, edit balls: List<Loose>, edit rng: rando
   claim @knows_its_way(park)
   claim @has_had_turn(old self)
 
-  // It only chases the nearest ball that has stopped, and only picks that one up.
-  claim if @activity is :chasing(target) { is_nearest_stopped(park, old balls, old @spot, target) }
-  claim if @ball() is not none and (old self).ball() is none {
-    is_nearest_stopped(park, old balls, old @spot, @spot)
-  }
+  // It goes for the nearest ball that has stopped, and for no other.
+  claim @has_gone_for_nearest(old self, old balls, park)
 
-  // Of two that are equally near, it chases the one that has been loose longer.
+  // Of two that are equally near, it chases the one that has been loose longer, by a shortest walk.
   spec stopped = stopped_spots(old balls)
   claim if @activity is :chasing(target) {
-    any at, spot in stopped {
-      spot == target and is_first_choice(park, stopped, old @spot, at)
-    }
-  }
-
-  // Any step that it takes toward that ball is on a shortest walk there.
-  claim if @activity is :chasing(target) and @spot != old @spot {
-    park.distance(old @spot, target) == step_length(@heading) + park.distance(@spot, target)
-  }
-
-  // If it's free and a ball has stopped, it does go.
-  claim if old @activity is :watching | :chasing(_)
-      and (old balls).any(ball => not ball.is_rolling()) {
-    @activity is :chasing(_) | :carrying(_, _)
+    is_first_of_nearest(park, stopped, old @spot, target)
+      and @is_on_shortest_walk(old self, target, park)
   }
 
   // It takes a ball farther from home, or out from the west fence.
@@ -79,26 +64,13 @@ pub fn Rival.act(edit self, park: Park, edit balls: List<Loose>, edit rng: rando
   }
 
   // It never spoils a juggle by touching a rolling ball.
-  claim every ball in old balls {
-    if ball.is_rolling() { balls.has(ball) }
-  }
-
   claim rolling(balls) == rolling(old balls)
 
   // The balls change only by one that it picks up or drops where it stands.
-  claim every ball in old balls { balls.has(ball) or @has_picked_up(old self, ball) }
-  claim every ball in balls { (old balls).has(ball) or (old self).is_about_to_drop(ball) }
-  claim if (old self).is_free() {
-    (every ball in balls { (old balls).has(ball) })
-      and (@ball() is none or any ball in old balls { @has_picked_up(old self, ball) })
-  }
+  claim @has_moved_only_its_ball(old self, old balls, balls)
 
   // They stay in the order that they came loose, so one that it drops loses any tie.
-  claim if old @activity is :carrying(ball, to) and old @spot == to {
-    balls == old balls + [Loose.lying(ball, to)]
-  } else {
-    balls == old balls or any at in 0..(old balls).size { balls == (old balls).without(at) }
-  }
+  claim (old self).keeps_in_order(old balls, balls)
 
   match @activity {
     :watching | :chasing(_) => @chase(park, edit balls, edit rng)

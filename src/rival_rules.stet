@@ -79,6 +79,28 @@ spec fn is_first_choice(park: Park, spots: [Spot], from: Spot, at: Int) -> Bool 
   }
 }
 
+spec fn is_first_of_nearest(park: Park, spots: [Spot], from: Spot, target: Spot) -> Bool {
+  any at, spot in spots { spot == target and is_first_choice(park, spots, from, at) }
+}
+
+// It's chasing only the nearest of these balls that has stopped, and has picked up only that one.
+// If it was free and a ball had stopped, it has gone.
+spec fn Rival.has_gone_for_nearest(self, before: Rival, balls: [Loose], park: Park) -> Bool {
+  (if @activity is :chasing(target) { is_nearest_stopped(park, balls, before.spot, target) })
+    and (if @ball() is not none and before.ball() is none {
+      is_nearest_stopped(park, balls, before.spot, @spot)
+    })
+    and if before.is_free() and balls.any(ball => not ball.is_rolling()) {
+      @activity is :chasing(_) | :carrying(_, _)
+    }
+}
+
+// Any step that it has taken is on a shortest walk to the target.
+spec fn Rival.is_on_shortest_walk(self, before: Rival, target: Spot, park: Park) -> Bool {
+  @spot == before.spot
+    or park.distance(before.spot, target) == step_length(@heading) + park.distance(@spot, target)
+}
+
 // The rule for where a ball is carried has two forms. This is the weaker, which holds in any park:
 // the ball gets no nearer home, unless it was by the west fence.
 spec fn goes_no_nearer_home(from: Spot, to: Spot) -> Bool {
@@ -103,4 +125,25 @@ pub spec fn Rival.has_picked_up(self, before: Rival, ball: Loose) -> Bool {
 
 pub spec fn Rival.is_about_to_drop(self, ball: Loose) -> Bool {
   @activity == :carrying(ball.ball, @spot) and ball == Loose.lying(ball.ball, @spot)
+}
+
+// Between the balls that it found and those that it left, one has gone only if it picked that up,
+// and one has appeared only if it dropped that. If it was free, any ball that it has is one of
+// those.
+spec fn Rival.has_moved_only_its_ball(self, before: Rival, found: [Loose], left: [Loose]) -> Bool {
+  (every ball in found { left.has(ball) or @has_picked_up(before, ball) })
+    and (every ball in left { found.has(ball) or before.is_about_to_drop(ball) })
+    and if before.is_free() {
+      (every ball in left { found.has(ball) })
+        and (@ball() is none or any ball in found { @has_picked_up(before, ball) })
+    }
+}
+
+// A ball that it was about to drop has gone last. Otherwise it has taken out at most one.
+spec fn Rival.keeps_in_order(self, found: [Loose], left: [Loose]) -> Bool {
+  if @activity is :carrying(ball, to) and @spot == to {
+    left == found + [Loose.lying(ball, to)]
+  } else {
+    left == found or any at in 0..found.size { left == found.without(at) }
+  }
 }
