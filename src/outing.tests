@@ -1,15 +1,39 @@
+import ./helpers/outings { heap, lying, staged, thief, wait }
 import ./park { Obstacle }
-import ./rival { about_to_drop, thief }
+
+// For helpers/, which can't set an outing's fields. This moves the balls that are out or in her
+// mouth, and doesn't add any.
+pub fn rearrange(edit outing: Outing, held: [Ball], loose: [Loose], rivals: [Rival]) {
+  (outing.mouth, outing.loose, outing.rivals) = (Mouth.new(), copy loose, copy rivals)
+  for ball in held { _ = outing.mouth.grab(ball) }
+  expect outing.collection.size == held.size + outing.balls_out().size + outing.home.size
+}
+
+// For helpers/ too. The juggle is still going if a ball is rolling.
+pub fn set_juggle(edit outing: Outing, longest: Size) {
+  outing.longest_juggle = longest
+  outing.juggle = if outing.loose.any(loose => loose.is_rolling()) { longest } else { 0 }
+}
+
+test "everything starts where it's put, or beside an obstacle that's there" {
+  (wanted, start) =
+    each((Spot { x: 9, y: 7 }, Spot { x: 9, y: 7 }), (Spot { x: 47, y: 20 }, Spot { x: 45, y: 20 }))
+  outing = Outing.new(Setup {
+    park: Park.new([Obstacle { shape: :tree, center: Spot { x: 50, y: 20 } }]),
+    start: wanted,
+    balls: [(:sponge, wanted)],
+    rivals: [(:poodle, wanted)],
+    ticks: 99,
+  })
+
+  expect outing.retriever.spot == start and outing.loose == [Loose.lying(:sponge, start)]
+  expect outing.rivals == [Rival.new(:poodle, start)]
+}
 
 // She runs east along the row that leads to the blanket, with these balls in her way.
 fn running_from(x: ground.X, balls: [(Ball, ground.X)], ticks: Size = 1000) -> Outing {
-  var outing = Outing.new(Setup {
-    park: Park.new([]),
-    start: Spot { x, y: 18 },
-    balls: balls.map(((ball, at)) => (ball, Spot { x: at, y: 18 })),
-    ticks,
-  })
-
+  var outing =
+    staged(Spot { x, y: 18 }, balls.map(((ball, at)) => lying(ball, at, 18)), ticks: ticks)
   outing.steer(:east)
   outing
 }
@@ -18,15 +42,11 @@ fn three_in_a_row() -> Outing {
   running_from(0, [(:tennis, 5), (:sponge, 10), (:football, 15)])
 }
 
-fn Outing.wait(edit self, ticks: Int) {
-  for _ in 0..ticks { @tick() }
-}
-
 test "a third ball pops the first out ahead of her" {
   var outing = three_in_a_row()
-  outing.wait(30)
+  wait(edit outing, 30)
   expect outing.mouth.held == [:tennis, :sponge]
-  outing.wait(15)
+  wait(edit outing, 15)
   expect outing.mouth.held == [:sponge, :football]
   expect outing.loose is [popped]
     and popped.ball == :tennis
@@ -36,37 +56,31 @@ test "a third ball pops the first out ahead of her" {
 
 test "a ball pops out whichever way she's running" {
   (heading, start) = (each(Heading.all), Spot { x: 50, y: 18 })
-  var outing = Outing.new(Setup {
-    park: Park.new([]),
-    start,
-    balls: Ball.all.map(ball => (ball, start)),
-    ticks: 99,
-  })
-
+  var outing = staged(start, heap(Ball.all, start))
   outing.steer(heading)
-  outing.wait(10)
+  wait(edit outing, 10)
   [popped] = outing.loose else panic("one ball is out")
   expect (popped.spot.x - 50).sign() == heading.dx and (popped.spot.y - 18).sign() == heading.dy
 }
 
 test "a straight run over an empty lawn juggles all three home" {
   var outing = three_in_a_row()
-  outing.wait(600)
+  wait(edit outing, 600)
   expect outing.is_every_ball_home() and outing.mouth.held.is_empty()
 }
 
 test "she keeps her mouthful while a ball is left behind" {
   var outing = running_from(170, [(:tennis, 175), (:sponge, 178), (:football, 15)])
-  outing.wait(200)
+  wait(edit outing, 200)
   expect is_on_blanket(outing.retriever.spot)
   expect outing.home.is_empty() and outing.mouth.held == [:tennis, :sponge]
 }
 
 test "each pop adds to the juggle, which breaks when the last ball stops" {
   var outing = three_in_a_row()
-  outing.wait(30)
+  wait(edit outing, 30)
   expect outing.juggle == 0
-  outing.wait(15)
+  wait(edit outing, 15)
   expect outing.juggle == 1
   while outing.mouth.held != [:football, :tennis] { outing.tick() }
   expect outing.juggle == 2
@@ -79,38 +93,31 @@ test "each pop adds to the juggle, which breaks when the last ball stops" {
 
   expect outing.juggle == 0
   outing.steer(:east)
-  outing.wait(45)
+  wait(edit outing, 45)
   expect outing.juggle == 1 and outing.score().longest_juggle == 2
 }
 
 test "her mouthful counts at the last whistle only if she's on the blanket" {
   (ticks, balls_home) = each((39, 0), (40, 2))
   var outing = running_from(170, [(:tennis, 175), (:sponge, 178), (:football, 15)], ticks)
-  outing.wait(200)
+  wait(edit outing, 200)
   expect outing.is_over() and outing.score() == Score { balls_home }
 }
 
 test "a ball that's still rolling home at the last whistle doesn't count" {
   (ticks, balls_home) = each((10, 0), (25, 1))
   var outing = running_from(170, [(:tennis, 170), (:sponge, 170), (:football, 170)], ticks)
-  outing.wait(200)
+  wait(edit outing, 200)
   expect outing.score() == Score { longest_juggle: 1, balls_home }
 }
 
 test "a ball that rolls onto the blanket is home, even as it comes within her reach" {
   // She waits just west of the blanket, and sets off as the football rolls onto its corner.
   start = Spot { x: 182, y: 14 }
-  var outing = Outing.new(Setup {
-    park: Park.new([]),
-    start,
-    balls: [(:tennis, start), (:sponge, start), (:football, Spot { x: 183, y: 1 })],
-    ticks: 99,
-  })
-
-  outing.steer(:west)
-  outing.wait(2)
-  outing.sit()
-  outing.loose[0] = Loose.popped(:football, outing.loose[0].spot, :south)
+  var outing = staged(start, [Loose.popped(:football, Spot { x: 183, y: 1 }, :south)], held: [
+    :tennis,
+    :sponge,
+  ])
   while not is_on_blanket(outing.loose[0].after_roll(outing.park).spot) { outing.tick() }
   outing.steer(:west)
   outing.tick()
@@ -119,17 +126,11 @@ test "a ball that rolls onto the blanket is home, even as it comes within her re
 
 // A dachshund starts on top of the football, which is ahead of her.
 fn with_thieves(count: Size) -> Outing {
-  Outing.new(Setup {
-    park: Park.new([]),
-    start: Spot { x: 0, y: 18 },
-    balls: [
-      (:tennis, Spot { x: 1, y: 18 }),
-      (:sponge, Spot { x: 2, y: 18 }),
-      (:football, Spot { x: 8, y: 18 }),
-    ],
-    rivals: List.filled(count, (Breed.dachshund, Spot { x: 8, y: 18 })),
-    ticks: 1000,
-  })
+  staged(
+    Spot { x: 0, y: 18 },
+    [lying(:tennis, 1, 18), lying(:sponge, 2, 18), lying(:football, 8, 18)],
+    rivals: List.filled(count, Rival.new(:dachshund, Spot { x: 8, y: 18 })),
+  )
 }
 
 test "she snatches a ball back from a rival, which pops her oldest" {
@@ -137,7 +138,7 @@ test "she snatches a ball back from a rival, which pops her oldest" {
   outing.steer(:east)
   outing.tick()
   expect outing.rivals[0].ball() == :football
-  outing.wait(20)
+  wait(edit outing, 20)
   expect outing.mouth.held == [:sponge, :football] and outing.juggle == 1
   expect outing.rivals[0].activity is :resting(_)
 }
@@ -151,14 +152,11 @@ test "when two rivals reach a ball together, only one gets it" {
 
 test "a rival turns at once to a nearer ball that another drops" {
   (near, far) = (Spot { x: 30, y: 18 }, Spot { x: 170, y: 18 })
-  var outing = Outing.new(Setup {
-    park: Park.new([]),
-    start: Spot { x: 0, y: 0 },
-    balls: [(:tennis, near), (:sponge, far)],
-    rivals: [(:dachshund, Spot { x: 40, y: 18 }), (:terrier, near)],
-    ticks: 1000,
-  })
-
+  var outing = staged(
+    Spot { x: 0, y: 0 },
+    [Loose.lying(:tennis, near), Loose.lying(:sponge, far)],
+    rivals: [Rival.new(:dachshund, Spot { x: 40, y: 18 }), Rival.new(:terrier, near)],
+  )
   while outing.rivals[1].activity is not :resting(_) { outing.tick() }
   expect outing.rivals[0].activity == :chasing(outing.rivals[1].spot)
 }
@@ -166,39 +164,40 @@ test "a rival turns at once to a nearer ball that another drops" {
 test "a ball that has just been dropped loses a tie to one that was already lying there" {
   (older, newer) = each((60, 40), (40, 60))
   terrier = Rival.new(:terrier, Spot { x: 50, y: 18 })
-  poodle = about_to_drop(:poodle, :football, Spot { x: newer, y: 18 })
-  var outing = sitting_among(0, each([terrier, poodle], [poodle, terrier]))
-  outing.add_ball(lying(:sponge, older, 18))
+  poodle =
+    rival.carrying(:poodle, :football, Spot { x: newer, y: 18 }, to: Spot { x: newer, y: 18 })
+  var outing = staged(
+    Spot { x: 0, y: 18 },
+    [lying(:sponge, older, 18)],
+    rivals: each([terrier, poodle], [poodle, terrier]),
+  )
   outing.tick()
   expect outing.rivals.any(rival => rival.activity == :chasing(Spot { x: older, y: 18 }))
   expect outing.loose == [lying(:sponge, older, 18), lying(:football, newer, 18)]
-  outing.wait(50)
+  wait(edit outing, 50)
   expect outing.rivals.filter_map(rival => rival.ball()) == [:sponge]
 }
 
 test "each of three rivals fetches the ball nearest to it, drops it, rests and goes again" {
-  var outing = Outing.new(Setup {
-    park: Park.new([]),
-    start: Spot { x: 0, y: 0 },
-    balls: Ball.all.map(ball => (ball, Spot { x: 50 + 55 * Int(ball), y: 18 })),
-    rivals: Breed.all.map(breed => (breed, Spot { x: 55 + 55 * Int(breed), y: 18 })),
-    ticks: 1000,
-  })
-
+  var outing = staged(
+    Spot { x: 0, y: 0 },
+    Ball.all.map(ball => lying(ball, 50 + 55 * Int(ball), 18)),
+    rivals: Breed.all.map(breed => Rival.new(breed, Spot { x: 55 + 55 * Int(breed), y: 18 })),
+  )
   at = each(0..3)
   while outing.rivals[at].ball() is none and not outing.is_over() { outing.tick() }
   expect outing.rivals[at].ball() == Ball.all[at]
   while outing.rivals[at].ball() is not none and not outing.is_over() { outing.tick() }
   expect outing.loose.has(Loose.lying(Ball.all[at], outing.rivals[at].spot))
-  outing.wait([6, 8, 7][at] * 40 - 1)
+  wait(edit outing, [6, 8, 7][at] * 40 - 1)
   expect outing.rivals[at].activity is :resting(_)
-  outing.wait(2)
+  wait(edit outing, 2)
   expect outing.rivals[at].activity is :chasing(_) | :carrying(_, _)
 }
 
 test "a ball that's lying still doesn't break the juggle while another rolls" {
   var outing = running_from(0, [(:tennis, 5), (:sponge, 10), (:football, 15), (:sponge, 150)])
-  outing.wait(45)
+  wait(edit outing, 45)
   while outing.mouth.held != [:football, :tennis] {
     expect outing.juggle == 1
     outing.tick()
@@ -209,16 +208,14 @@ test "a ball that's lying still doesn't break the juggle while another rolls" {
 
 test "she keeps her mouthful while a rival has the last ball, until the last whistle" {
   (start, far) = (Spot { x: 180, y: 18 }, Spot { x: 50, y: 18 })
-  var outing = Outing.new(Setup {
-    park: Park.new([]),
+  var outing = staged(
     start,
-    balls: [(:tennis, start), (:sponge, start), (:football, far)],
-    rivals: [(:dachshund, far)],
+    heap([:tennis, :sponge], start) + [Loose.lying(:football, far)],
+    rivals: [Rival.new(:dachshund, far)],
     ticks: 20,
-  })
-
+  )
   outing.steer(:east)
-  outing.wait(19)
+  wait(edit outing, 19)
   expect is_on_blanket(outing.retriever.spot)
   expect outing.loose.is_empty() and outing.rivals[0].ball() == :football
   expect outing.home.is_empty() and outing.mouth.held == [:tennis, :sponge]
@@ -227,10 +224,11 @@ test "she keeps her mouthful while a rival has the last ball, until the last whi
 }
 
 test "of several balls in reach, she takes one at a time, and a rival's last" {
-  var outing = with_thieves(1)
-  outing.tick()
-  outing.retriever = Retriever.new(Spot { x: 5, y: 18 })
-  outing.loose[0] = Loose.lying(:tennis, Spot { x: 3, y: 18 })
+  var outing = staged(
+    Spot { x: 5, y: 18 },
+    [lying(:tennis, 3, 18), lying(:sponge, 2, 18)],
+    rivals: [thief(:dachshund, :football, 8, 18)],
+  )
   outing.steer(:north)
   for held in [List.filled(1, Ball.tennis), [:tennis, :sponge], [:sponge, :football]] {
     outing.tick()
@@ -241,14 +239,11 @@ test "of several balls in reach, she takes one at a time, and a rival's last" {
 test "a ball that stops at her feet can be grabbed again, once its flight is over" {
   // The hedges leave a lane that's one spot wide, so a sponge ball stops almost at once.
   start = Spot { x: 50, y: 18 }
-  var outing = Outing.new(Setup {
-    park: Park.new([48, 52].map(x => Obstacle { shape: :hedge, center: Spot { ..start, x } })),
+  var outing = staged(
     start,
-    balls: [(:tennis, start), (:sponge, start)],
-    ticks: 99,
-  })
-
-  outing.loose[1] = Loose.popped(:sponge, start, :east)
+    [Loose.lying(:tennis, start), Loose.popped(:sponge, start, :east)],
+    obstacles: [48, 52].map(x => Obstacle { shape: :hedge, center: Spot { ..start, x } }),
+  )
   for tick in 1..14 {
     outing.steer(if tick % 6 < 3 { :north } else { :south })
     outing.tick()
@@ -274,23 +269,6 @@ pub fn down_to_the_wire() -> Outing {
   Outing { ..running_from(170, balls, 40), longest_juggle: 6 }
 }
 
-// She sits at (x, 18) among these rivals, holding a tennis ball and then a sponge ball.
-pub fn sitting_among(x: ground.X, rivals: [Rival], obstacles: [Obstacle] = []) -> Outing {
-  var outing = Outing.new(Setup {
-    park: Park.new(copy obstacles),
-    start: Spot { x, y: 18 },
-    balls: [],
-    ticks: 2000,
-  })
-
-  for ball in [Ball.tennis, Ball.sponge] { _ = outing.mouth.grab(ball) }
-  Outing {
-    ..outing,
-    rivals: copy rivals,
-    collection: outing.mouth.held + rivals.filter_map(rival => rival.ball()),
-  }
-}
-
 // A terrier turns up five spots east of her, with a football of its own.
 pub fn add_thief(edit outing: Outing) {
   outing.collection.push(:football)
@@ -303,12 +281,10 @@ pub fn let_terrier_steal(edit outing: Outing) {
   outing.rivals[0] = thief(:terrier, stolen.ball, outing.retriever.spot.x + 5, 18)
 }
 
-fn Outing.add_ball(edit self, loose: Loose) {
-  @collection.push(loose.ball)
-  @loose.push(loose)
+// She sits at (x, 18) among these rivals, holding a tennis ball and then a sponge ball.
+fn sitting_among(x: ground.X, rivals: [Rival], obstacles: [Obstacle] = []) -> Outing {
+  staged(Spot { x, y: 18 }, held: [:tennis, :sponge], rivals: rivals, obstacles: obstacles)
 }
-
-fn lying(ball: Ball, x: ground.X, y: ground.Y) -> Loose { Loose.lying(ball, Spot { x, y }) }
 
 test "a bark makes a thief let go and rest, and its ball lands six spots east" {
   var outing = sitting_among(50, [thief(:terrier, :football, 60, 18)])
@@ -322,12 +298,12 @@ test "a bark makes a thief let go and rest, and its ball lands six spots east" {
 }
 
 test "a bark carries exactly 20 spots, and leaves alone a rival that has no ball" {
-  var outing = sitting_among(50, [Rival.new(:dachshund, Spot { x: 55, y: 18 })])
-  outing.add_ball(lying(:sponge, 100, 18))
-  outing.tick()
-  outing.rivals =
-    [thief(:terrier, :football, 62, 34), thief(:poodle, :tennis, 30, 17)] + outing.rivals
-  outing.collection += [:football, :tennis]
+  var outing = staged(Spot { x: 50, y: 18 }, [lying(:sponge, 100, 18)], rivals: [
+    thief(:terrier, :football, 62, 34),
+    thief(:poodle, :tennis, 30, 17),
+    Rival.new(:dachshund, Spot { x: 55, y: 18 }),
+  ])
+  outing.tick()  // The dachshund sets off, and no rival gets as far as its next spot.
   before = copy outing.rivals
 
   outing.bark()
@@ -337,11 +313,10 @@ test "a bark carries exactly 20 spots, and leaves alone a rival that has no ball
 }
 
 test "one bark startles two thieves, and neither adds to the juggle nor keeps it going" {
-  var outing =
-    sitting_among(50, [thief(:poodle, :tennis, 40, 10), thief(:dachshund, :sponge, 58, 25)])
-  popped = Loose.popped(:football, Spot { x: 50, y: 18 }, :east)
-  outing.add_ball(popped)
-  (outing.juggle, outing.longest_juggle) = (4, 4)
+  her = Spot { x: 50, y: 18 }
+  popped = Loose.popped(:football, her, :east)
+  thieves = [thief(:poodle, :tennis, 40, 10), thief(:dachshund, :sponge, 58, 25)]
+  var outing = staged(her, [popped], held: [:tennis, :sponge], rivals: thieves, juggle: 4)
 
   outing.bark()
   expect outing.loose == [popped, lying(:tennis, 46, 10), lying(:sponge, 64, 25)]

@@ -1,8 +1,12 @@
+import ./helpers/outings { lying }
 import ./park { Obstacle, Shape }
 
-const start = Spot { x: 60, y: 20 }
+// For helpers/, which can't set a rival's fields.
+pub fn carrying(breed: Breed, ball: Ball, spot: Spot, to: Spot) -> Rival {
+  Rival { breed, spot, activity: :carrying(ball, to) }
+}
 
-fn stopped(x: ground.X, y: ground.Y) -> Loose { Loose.lying(:sponge, Spot { x, y }) }
+const start = Spot { x: 60, y: 20 }
 
 // There's a hedge just west of the terrier.
 fn after(ticks: Int, take balls: List<Loose>) -> (Rival, List<Loose>) {
@@ -18,44 +22,42 @@ test "a rival only watches a rolling ball, even under its nose" {
 }
 
 test "it goes for the nearest ball that has stopped" {
-  (rival, _) = after(10, [stopped(70, 20), Loose.popped(:tennis, start, :east), stopped(60, 11)])
+  (rival, _) =
+    after(10, [lying(:sponge, 70, 20), Loose.popped(:tennis, start, :east), lying(:sponge, 60, 11)])
   expect rival.activity == :chasing(Spot { x: 60, y: 11 }) and rival.spot == Spot { x: 60, y: 18 }
 }
 
 test "it doesn't dither between two balls that are equally near" {
   (older, newer) = each(
-    (stopped(60, 25), stopped(60, 15)),
-    (stopped(60, 15), stopped(60, 25)),
-    (stopped(65, 20), stopped(60, 15)),
-    (stopped(60, 15), stopped(65, 20)),
+    (lying(:sponge, 60, 25), lying(:sponge, 60, 15)),
+    (lying(:sponge, 60, 15), lying(:sponge, 60, 25)),
+    (lying(:sponge, 65, 20), lying(:sponge, 60, 15)),
+    (lying(:sponge, 60, 15), lying(:sponge, 65, 20)),
   )
   (rival, balls) = after(25, [older, newer])
   expect rival.ball() == :sponge and balls == [newer]
 }
 
 test "it turns when a nearer ball stops" {
-  var rival = after(10, [stopped(90, 20)]).0, rng = random.new(1)
-  var balls: List<Loose> = [stopped(90, 20), stopped(62, 30)]
+  var rival = after(10, [lying(:sponge, 90, 20)]).0, rng = random.new(1)
+  var balls: List<Loose> = [lying(:sponge, 90, 20), lying(:sponge, 62, 30)]
   for _ in 0..5 { rival.act(Park.new([]), edit balls, edit rng) }
   expect rival.spot == Spot { x: 62, y: 21 }
 }
 
-test "it finds its way around a hedge" { expect after(120, [stopped(50, 20)]).0.ball() == :sponge }
+test "it finds its way around a hedge" {
+  expect after(120, [lying(:sponge, 50, 20)]).0.ball() == :sponge
+}
 
 test "it drops the ball farther from home, and rests" {
-  (rival, balls) = after(300, [stopped(90, 20)])
+  (rival, balls) = after(300, [lying(:sponge, 90, 20)])
   expect rival.activity is :resting(_) and rival.spot.x == 78
   expect balls == [Loose.lying(:sponge, rival.spot)]
 }
 
 test "with a ball, it goes round a hedge by the side that has the fewest straight steps" {
   lawn = Park.new([Obstacle { shape: :hedge, center: Spot { x: 58, y: 18 } }])
-  var rival = Rival {
-    breed: :poodle,
-    spot: Spot { x: 64, y: 12 },
-    activity: :carrying(:tennis, Spot { x: 48, y: 24 }),
-  }
-
+  var rival = carrying(:poodle, :tennis, Spot { x: 64, y: 12 }, to: Spot { x: 48, y: 24 })
   var balls = List<Loose>(), rng = random.new(1), path = List<(Int, Int)>()
   for tick in 1..=149 {
     expect balls.is_empty()
@@ -149,7 +151,7 @@ test "it isn't torn when the way to each of two balls leads nearer to the other"
     Obstacle { shape: :fountain, center: Spot { x: 117, y: 5 } },
     Obstacle { shape: :tree, center: Spot { x: 129, y: 6 } },
   ])
-  (from, near, far) = (Spot { x: 124, y: 5 }, stopped(135, 5), stopped(114, 0))
+  (from, near, far) = (Spot { x: 124, y: 5 }, lying(:sponge, 135, 5), lying(:sponge, 114, 0))
   expect walk_lengths(lawn, from, [near, far]) == [148, 284]
   expect fetches(lawn, from, [near, far]) == near.spot
   expect fetches(lawn, from, [far, near]) == near.spot
@@ -222,33 +224,36 @@ test "it takes a shortest walk to the ball that's nearest on foot, and gets it" 
 
 test "it passes up a ball behind a hedge for one that's a shorter walk" {
   lawn = Park.new([Obstacle { shape: :hedge, center: Spot { x: 100, y: 18 } }])
-  (from, behind, beyond) = (Spot { x: 97, y: 18 }, stopped(103, 18), stopped(87, 18))
+  (from, behind, beyond) = (Spot { x: 97, y: 18 }, lying(:sponge, 103, 18), lying(:sponge, 87, 18))
   expect walk_lengths(lawn, from, [behind, beyond]) == [176, 100]
   expect fetches(lawn, from, [behind, beyond]) == beyond.spot
 }
 
 test "ten diagonal steps are a shorter walk than seventeen straight ones" {
   (lawn, from) = (Park.new([]), Spot { x: 100, y: 18 })
-  (straight, diagonal) = (stopped(83, 18), stopped(110, 28))
+  (straight, diagonal) = (lying(:sponge, 83, 18), lying(:sponge, 110, 28))
   expect walk_lengths(lawn, from, [straight, diagonal]) == [170, 140]
   expect fetches(lawn, from, [straight, diagonal]) == diagonal.spot
 }
 
 test "five diagonal steps tie with seven straight ones, so it takes the ball that was loose first" {
   (lawn, from) = (Park.new([]), Spot { x: 100, y: 18 })
-  (older, newer) = each((stopped(105, 23), stopped(93, 18)), (stopped(93, 18), stopped(105, 23)))
+  (older, newer) = each(
+    (lying(:sponge, 105, 23), lying(:sponge, 93, 18)),
+    (lying(:sponge, 93, 18), lying(:sponge, 105, 23)),
+  )
   expect walk_lengths(lawn, from, [older, newer]) == [70, 70]
   expect fetches(lawn, from, [older, newer]) == older.spot
 }
 
 test "of two balls on one spot, it takes the one that was loose first" {
-  (older, newer) = (Loose.lying(:football, Spot { x: 63, y: 20 }), stopped(63, 20))
+  (older, newer) = (lying(:football, 63, 20), lying(:sponge, 63, 20))
   (rival, balls) = after(20, [older, newer])
   expect rival.ball() == :football and balls == [newer]
 }
 
 test "it gets its ball in time, while another rolls about" {
-  (lawn, ball) = (Park.new([]), stopped(70, 20))
+  (lawn, ball) = (Park.new([]), lying(:sponge, 70, 20))
   (count, is_enough) = each((77, false), (78, true))
   var ticks = List<List<Loose>>()
   for x in 0..count {
@@ -258,14 +263,4 @@ test "it gets its ball in time, while another rolls about" {
   var rng = random.new(1)
   expect gets_its_ball(Rival.new(:dachshund, start), lawn, [ball.spot], 0, ticks, edit rng)
     == is_enough
-}
-
-// A rival that's taking a ball to the west end.
-pub fn thief(breed: Breed, ball: Ball, x: ground.X, y: ground.Y) -> Rival {
-  Rival { breed, spot: Spot { x, y }, activity: :carrying(ball, Spot { x: 6, y }) }
-}
-
-// A rival that will drop its ball here at its next turn.
-pub fn about_to_drop(breed: Breed, ball: Ball, spot: Spot) -> Rival {
-  Rival { breed, spot, activity: :carrying(ball, spot) }
 }

@@ -1,11 +1,7 @@
 import colors { ColorSupport }
-import ./outing { Setup, sitting_among }
-import ./park { Obstacle, Park, Shape }
+import ./helpers/outings { heap, lying, staged, wait }
+import ./park { Obstacle, Shape }
 import ./rival { Breed }
-
-fn outing_with(dog_x: ground.X, balls: [(Ball, Spot)]) -> Outing {
-  Outing.new(Setup { park: Park.new([]), start: Spot { x: dog_x, y: 18 }, balls, ticks: 999 })
-}
 
 fn lines_of(current: Outing) -> List<Text> {
   var frame = Frame.new((80, rows))
@@ -20,18 +16,15 @@ test "the camera follows her, and stops at each end of the park" {
 }
 
 test "a ball is drawn where it lies, or pointed to if it's off the screen" {
-  lines = lines_of(outing_with(100, [
-    (:tennis, Spot { x: 71, y: 5 }),
-    (:sponge, Spot { x: 67, y: 8 }),
-    (:football, Spot { x: 148, y: 30 }),
-  ]))
+  balls = [lying(:tennis, 71, 5), lying(:sponge, 67, 8), lying(:football, 148, 30)]
+  lines = lines_of(staged(Spot { x: 100, y: 18 }, balls))
   expect lines[3].trim_end() == "  ██"
   expect lines[5].starts_with("<✚") and lines[16].ends_with("◆>")
 }
 
 test "her aim is dotted out once her mouth is full" {
   here = Spot { x: 100, y: 18 }
-  var current = outing_with(100, [(:tennis, here), (:tennis, here)])
+  var current = staged(here, heap([:tennis, :tennis], here))
   current.steer(:east)
   current.tick()
   expect not lines_of(current)[10].contains("▀  ▀  ▀")
@@ -82,7 +75,7 @@ fn spots_colored(current: Outing, wanted: [Color]) -> Set<Spot> {
 }
 
 test "the blanket is drawn on exactly the spots that count as home" {
-  current = outing_with(20, [])
+  current = staged(Spot { x: 20, y: 18 })
   lawn = spots_colored(current, [art.grass[0], art.grass[1]])
   for x in 100..width {
     for y in 0..height {
@@ -96,13 +89,9 @@ test "the dots show where her oldest ball really goes when it pops" {
   (heading, start) = (each(Heading.all), Spot { x: 100, y: 11 })
   (oldest, newest) =
     each((Ball.tennis, Ball.sponge), (Ball.sponge, Ball.football), (Ball.football, Ball.tennis))
-  var current = Outing.new(Setup {
-    park: Park.new([Obstacle { shape: :tree, center: Spot { x: 116, y: 14 } }]),
-    start,
-    balls: [(oldest, start), (newest, start), (newest, start)],
-    ticks: 999,
-  })
-
+  var current = staged(start, heap([oldest, newest, newest], start), obstacles: [
+    Obstacle { shape: :tree, center: Spot { x: 116, y: 14 } },
+  ])
   current.steer(heading)
   while current.mouth.held.size < 2 { current.tick() }
   dots = spots_colored(current, [art.aim])
@@ -126,7 +115,7 @@ test "the dots show where her oldest ball really goes when it pops" {
 
 test "the dots end at the blanket, where the owner would catch the ball" {
   here = Spot { x: 171, y: 18 }
-  var current = outing_with(171, [(:football, here), (:football, here)])
+  var current = staged(here, heap([:football, :football], here))
   current.steer(:east)
   while current.mouth.held.size < 2 { current.tick() }
   expect spots_colored(current, [art.aim]).map(dot => dot.x) == [177, 180, 183]
@@ -134,8 +123,7 @@ test "the dots end at the blanket, where the owner would catch the ball" {
 
 test "an obstacle is on the screen exactly where she can't go" {
   shape = each(Shape.all)
-  park = Park.new([Obstacle { shape, center: Spot { x: 60, y: each(3, 18) } }])
-  current = Outing.new(Setup { park, start: home, balls: [], ticks: 99 })
+  current = staged(home, obstacles: [Obstacle { shape, center: Spot { x: 60, y: each(3, 18) } }])
   lawn = spots_colored(current, [art.grass[0], art.grass[1]])
   for x in 0..100 {
     for y in 0..height {
@@ -146,14 +134,11 @@ test "an obstacle is on the screen exactly where she can't go" {
 
 test "each rival is drawn where it is, with the ball that it has taken" {
   spots = [40, 80, 120].map(x => Spot { x, y: 10 })
-  var current = Outing.new(Setup {
-    park: Park.new([]),
-    start: home,
-    balls: Ball.all.map(ball => (ball, spots[Int(ball)])),
-    rivals: Breed.all.map(breed => (breed, spots[Int(breed)])),
-    ticks: 99,
-  })
-
+  var current = staged(
+    home,
+    Ball.all.map(ball => Loose.lying(ball, spots[Int(ball)])),
+    rivals: Breed.all.map(breed => Rival.new(breed, spots[Int(breed)])),
+  )
   current.tick()
   at = each(0..3)
   expect spots_colored(current, [art.coat(Breed.all[at])]).has(spots[at])
@@ -164,7 +149,7 @@ test "each rival is drawn where it is, with the ball that it has taken" {
 test "her oldest ball hangs in front, whichever way she faces" {
   (heading, oldest_x, newest_x) = each((Heading.east, 103, 102), (Heading.west, 97, 98))
   here = Spot { x: 100, y: 18 }
-  var current = outing_with(100, [(:tennis, here), (:sponge, here)])
+  var current = staged(here, heap([:tennis, :sponge], here))
   current.steer(heading)
   while current.mouth.held.size < 2 { current.tick() }
   expect spots_colored(current, [art.symbol(:tennis).1]).keys() == [Spot { ..here, x: oldest_x }]
@@ -173,7 +158,7 @@ test "her oldest ball hangs in front, whichever way she faces" {
 
 test "a ball has a streak behind it until it stops" {
   here = Spot { x: 100, y: 18 }
-  var current = outing_with(100, List.filled(3, (Ball.tennis, here)))
+  var current = staged(here, heap([:tennis, :tennis, :tennis], here))
   current.steer(:east)
   while current.juggle == 0 { current.tick() }
 
@@ -199,10 +184,9 @@ test "she's on the screen wherever she is, in a window of any width" (
   heading: Heading,
   extra: u8,
 ) {
-  balls = Ball.all.map(ball => (ball, start))
-  var current = Outing.new(Setup { park: Park.new([]), start, balls, ticks: 99 })
+  var current = staged(start, heap(Ball.all, start))
   current.steer(heading)
-  for _ in 0..3 { current.tick() }
+  wait(edit current, 3)
 
   var frame = Frame.new((min(80 + Int(extra), columns), rows))
   draw(edit frame, current)
@@ -211,8 +195,11 @@ test "she's on the screen wherever she is, in a window of any width" (
 
 test "in 16 colors, the dachshund shows on the blanket, and a tennis ball in her mouth" {
   (thief, her, ball) = (Spot { x: 188, y: 18 }, Spot { x: 170, y: 18 }, Spot { x: 173, y: 18 })
-  shown = on_terminal(sitting_among(170, [Rival.new(:dachshund, thief)]), :ansi16)
-  bare = on_terminal(outing_with(20, []), :ansi16)
+  shown = on_terminal(
+    staged(her, held: [:tennis, :sponge], rivals: [Rival.new(:dachshund, thief)]),
+    :ansi16,
+  )
+  bare = on_terminal(staged(Spot { x: 20, y: 18 }), :ansi16)
   expect shown[thief] != bare[thief]
   expect shown[ball] != shown[her] and shown[ball] != bare[ball]
 }
@@ -223,19 +210,17 @@ test "nothing on an empty lawn is lost in it with fewer colors" (
   spots: [Spot; 4],
   ticks: u8,
 ) {
-  var current = Outing.new(Setup {
-    park: Park.new([]),
-    start: spots[3],
-    balls: Ball.all.flat_map(ball => [(ball, spots[3]), (ball, spots[Int(ball)])]),
-    rivals: Breed.all.map(breed => (breed, spots[Int(breed)])),
-    ticks: 999,
-  })
-
+  var current = staged(
+    spots[3],
+    Ball.all.flat_map(ball => [Loose.lying(ball, spots[3]), Loose.lying(ball, spots[Int(ball)])]),
+    rivals: Breed.all.map(breed => Rival.new(breed, spots[Int(breed)])),
+  )
   current.steer(heading)
-  for _ in 0..ticks { current.tick() }
+  wait(edit current, ticks)
   drawn = on_terminal(current, :true_color).filter((_, color) => not art.grass.has(color)).keys()
   for palette in [ColorSupport.ansi16, ColorSupport.ansi256] {
-    (shown, bare) = (on_terminal(current, palette), on_terminal(outing_with(20, []), palette))
+    (shown, bare) =
+      (on_terminal(current, palette), on_terminal(staged(Spot { x: 20, y: 18 }), palette))
     lawn = [50, 60].map(x => bare[Spot { x, y: 18 }])
     for spot in drawn { expect not lawn.has(shown[spot]) }
   }

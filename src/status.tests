@@ -1,16 +1,15 @@
-import ./outing { Setup }
-import ./park { Park }
+import ./helpers/outings { heap, lying, staged }
+import ./rival { Rival }
 
 // She starts just short of the blanket with two balls, and a poodle starts beside the third.
 fn near_home() -> Outing {
   start = Spot { x: 180, y: 18 }
-  Outing.new(Setup {
-    park: Park.new([]),
+  staged(
     start,
-    balls: [(:tennis, start), (:sponge, start), (:football, Spot { x: 60, y: 18 })],
-    rivals: [(:poodle, Spot { x: 70, y: 18 })],
+    heap([:tennis, :sponge], start) + [lying(:football, 60, 18)],
+    rivals: [Rival.new(:poodle, Spot { x: 70, y: 18 })],
     ticks: 9999,
-  })
+  )
 }
 
 fn map_of(current: Outing) -> Text {
