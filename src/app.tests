@@ -1,9 +1,8 @@
 import system { FakeDisk, FakeLog }
 import ./ball { Ball }
-import ./book { open_to, scores }
-import ./book_file { environment }
 import ./cards
 import ./ground { Spot }
+import ./helpers/books { environment, open_to, scores }
 import ./outing { Setup }
 import ./park { Park, home }
 import ./player

@@ -1,7 +1,4 @@
-// Scores as the ticket's cases give them, with the time in tenths of a second.
-pub fn scores(balls_home: Size, longest_juggle: Size, tenths: Size?) -> Scores {
-  Scores { balls_home, longest_juggle, time: tenths.map(count => Seconds.units(count)) }
-}
+import ./helpers/books { open_to, scores }
 
 test "a time is rounded up to tenths of a second" {
   (ticks, text) =
@@ -25,13 +22,6 @@ test "each record is judged by itself, and a tie isn't new" {
 test "any time beats no time, and an outing that scores nothing beats nothing" {
   expect scores(0, 0, 1500).beats(unplayed) == Beaten { time: true }
   expect unplayed.beats(unplayed) == Beaten {}
-}
-
-// A book in which the levels before this one have just been passed.
-pub fn open_to(highest: Level) -> Book {
-  var book = Book.empty()
-  for passed in 1..highest { book = book.including(passed, scores(3, 1, none)) }
-  book
 }
 
 test "a level opens once the one before has three balls home" {

@@ -1,50 +1,12 @@
 import file_details
 import sim
-import system { FakeDisk, FakeEnv, FakeLog }
+import system { FakeDisk, FakeLog }
 import tasks
-import ./book { Scores, open_to, scores, time_of }
+import ./book { Scores, time_of }
+import ./helpers/books { at_level_1, environment, file_with_one, open_to, path, scores }
 import ./level { Level }
 
-pub const path = "/state/room-for-two-balls/book"
-
-// An environment that keeps the book at `path`.
-pub fn environment() -> FakeEnv {
-  FakeEnv { vars: Map.of_pairs([("XDG_STATE_HOME", "/state")]) }
-}
-
 with Env = environment(), Log = FakeLog.new(), Fs, Disk, FileInfo, FileControl = FakeDisk.new()
-
-pub fn at_level_1(balls_home: Size, juggle: Size, tenths: Size?) -> Book {
-  Book.empty().including(1, scores(balls_home, juggle, tenths))
-}
-
-// A file that has been written by hand, with these records for the six levels.
-pub fn file_with(levels: [Scores]) -> Text {
-  entries = levels.map(records => {
-    time = if records.time is some(seconds) { `,"time":` + seconds.text() } else { "" }
-    `{"balls_home":`
-      + "{records.balls_home}"
-      + `,"longest_juggle":`
-      + "{records.longest_juggle}{time}}"
-  })
-
-  `{"levels":[` + entries.join(",") + "]}"
-}
-
-// Every other level has a juggle of 99, and nothing home.
-fn file_with_one(at: Level, records: Scores) -> Text {
-  file_with(List.filled_by(6, index => if index + 1 == at { records } else { scores(0, 99, none) }))
-}
-
-pub fn impossible_files() -> List<Text> {
-  [
-    file_with_one(1, scores(4, 99, none)),
-    file_with_one(1, scores(7, 99, none)),
-    file_with_one(6, scores(9, 99, none)),
-    file_with_one(1, scores(2, 99, 161)),
-    file_with_one(1, scores(3, 99, 751)),
-  ]
-}
 
 test "no file is an empty book, and looking makes nothing" {
   expect load() == Book.empty() and Fs.files.is_empty() and not Fs.is_folder("/state")

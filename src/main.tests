@@ -6,8 +6,7 @@ import system { FakeDisk, FakeLog, FakeStdin, FakeStdout }
 import unix { FakeTerminal }
 import extra/tui
 import ./app { start_with }
-import ./book { open_to, scores }
-import ./book_file { at_level_1, environment, path }
+import ./helpers/books { at_level_1, environment, open_to, path, scores }
 import ./scene
 
 with Env = environment(),
@@ -128,7 +127,7 @@ test "a file that isn't a book is named and left as it is, and the game doesn't 
 
 test "a book with a record that can't be is named and left as it is, and the game doesn't start" {
   run_as_written()
-  contents = each(book_file.impossible_files())
+  contents = each(books.impossible_files())
   Fs.write_file(path, contents)
   Stdin.after(1s, "l")
   expect main() == 1 and Log.lines.any(line => line.contains(path))
@@ -139,7 +138,7 @@ test "a book with records at their limits opens at level 6" {
   run_as_written()
   Fs.write_file(
     path,
-    book_file.file_with(
+    books.file_with(
       [scores(3, 9, 750)] + List.filled(4, scores(3, 9, none)) + [scores(8, 9, 1500)]
     ),
   )

@@ -4,7 +4,7 @@ import extra/tui
 import server/scenarios { HostProcess, becomes_true, run_command, start_command, wait, write_file }
 import ./app { App }
 import ./book
-import ./book_file { path }
+import ./helpers/books { path }
 import ./main
 import ./player
 

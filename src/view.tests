@@ -2,8 +2,9 @@
 import io
 import system { FakeDisk, FakeLog }
 import ./app { Phase, end_with, meet_thief }
-import ./book { Book, open_to, scores }
-import ./book_file { at_level_1, environment, path }
+import ./book { Book }
+import ./book_file
+import ./helpers/books { at_level_1, environment, open_to, path, scores }
 import ./player
 
 with Env = environment(), Log = FakeLog.new(), Fs, Disk, FileInfo, FileControl = FakeDisk.new()
@@ -455,7 +456,7 @@ test "a file that's spoiled during an outing is left alone, and the next save ha
 
 test "a book that can't be, and turns up during an outing, is left alone and isn't taken in" {
   var game = playing_level_1()
-  contents = each(book_file.impossible_files())
+  contents = each(books.impossible_files())
   Fs.write_file(path, contents)
   end_with(edit game.state, 1, juggle: 2, ticks: 3000)
   expect game.card().has("Couldn't save the book") and Fs.files[path] == contents.bytes
