@@ -7,26 +7,30 @@ test "a time is rounded up to tenths of a second" {
 }
 
 test "each record is judged by itself, and a tie isn't new" {
-  (scored, beaten, after) = each(
-    (scores(3, 17, 161), Beaten {}, scores(3, 17, 161)),
-    (scores(0, 0, none), Beaten {}, scores(3, 17, 161)),
-    (scores(4, 16, 162), Beaten { balls_home: true }, scores(4, 17, 161)),
-    (scores(2, 18, none), Beaten { longest_juggle: true }, scores(3, 18, 161)),
-    (scores(3, 0, 160), Beaten { time: true }, scores(3, 17, 160)),
+  // Level 2 has four balls, so only four home comes with a time.
+  (records, scored, beaten, after) = each(
+    (scores(4, 17, 161), scores(4, 17, 161), Beaten {}, scores(4, 17, 161)),
+    (scores(4, 17, 161), scores(0, 0, none), Beaten {}, scores(4, 17, 161)),
+    (scores(4, 17, 161), scores(4, 16, 162), Beaten {}, scores(4, 17, 161)),
+    (scores(2, 17, none), scores(3, 16, none), Beaten { balls_home: true }, scores(3, 17, none)),
+    (scores(4, 17, 161), scores(2, 18, none), Beaten { longest_juggle: true }, scores(4, 18, 161)),
+    (scores(4, 17, 161), scores(4, 0, 160), Beaten { time: true }, scores(4, 17, 160)),
   )
-  book = Book.empty().including(2, scores(3, 17, 161))
+  book = Book.empty().including(2, records)
   expect scored.beats(book.records(2)) == beaten
   expect book.including(2, scored) == Book.empty().including(2, after)
 }
 
 test "any time beats no time, and an outing that scores nothing beats nothing" {
-  expect scores(0, 0, 1500).beats(unplayed) == Beaten { time: true }
+  expect scores(8, 9, 1500).beats(scores(7, 9, none)) == Beaten { balls_home: true, time: true }
   expect unplayed.beats(unplayed) == Beaten {}
 }
 
 test "a level opens once the one before has three balls home" {
-  (played, balls_home) = (each(1..=5), each(2, 3, 4))
-  book = open_to(played).including(played, scores(balls_home, 99, none))
+  played: Level = each(1..=5)
+  balls_home = each(2..=level.ball_count(played))
+  tenths = if balls_home == level.ball_count(played) { some(Size(600)) } else { none }
+  book = open_to(played).including(played, scores(balls_home, 99, tenths))
   highest = if balls_home >= 3 { played + 1 } else { played }
   expect book.highest_open() == highest
   for at in 1..=6 { expect book.is_open(at) == (at <= highest) }
