@@ -1,23 +1,24 @@
 import system { FakeDisk, FakeLog }
-import ./ball { Ball }
 import ./cards
 import ./ground { Spot }
+import ./helpers/apps { end_with, go_out, let_terrier_steal, sit_out }
 import ./helpers/books { environment, open_to, scores }
-import ./outing { Setup }
-import ./park { Park, home }
+import ./helpers/outings { lying, staged }
 import ./player
 
 with Env = environment(), Log = FakeLog.new(), Fs, Disk, FileInfo, FileControl = FakeDisk.new()
+
+// For helpers/, which can't set an App's fields. The outing has to suit the level.
+pub fn replace_outing(edit app: App, take outing: Outing) {
+  expect outing.collection.size == level.ball_count(app.level)
+  expect outing.ticks_left <= level.ticks(app.level)
+  app.outing = outing
+}
 
 fn App.play_well(edit self) {
   @proceed()
   player.play(edit @outing)
   @tick()
-}
-
-fn App.sit_it_out(edit self) {
-  @proceed()
-  while @phase == :playing { @tick() }
 }
 
 test "three balls home opens the next level, and fewer repeats it in a new park" {
@@ -29,7 +30,8 @@ test "three balls home opens the next level, and fewer repeats it in a new park"
   expect app.phase == :briefing and app.level == 2 and app.outing.score() == Score {}
 
   failed_in = copy app.outing.park.obstacles
-  app.sit_it_out()
+  app.proceed()
+  sit_out(edit app)
   app.proceed()
   expect app.level == 2 and app.outing.park.obstacles != failed_in
   expect app.book == Book.empty().including(1, record)
@@ -43,18 +45,11 @@ test "the hardest level repeats" {
   expect app.level == 6
 }
 
-// Plays an outing of one tick with five balls, of which this many start on the blanket.
-fn App.bring_home(edit self, count: Size) {
-  far = Spot { x: 50, y: 5 }
-  balls = List.filled_by(5, index => (Ball.tennis, if index < count { home } else { far }))
-  @outing = Outing.new(Setup { park: Park.new([]), start: home, balls, ticks: 1 })
-  @sit_it_out()
-}
-
 test "it takes three balls home to pass, however many are left behind" {
   (balls_home, next_level) = each((0, 3), (1, 3), (2, 3), (3, 4), (4, 4), (5, 4))
   var app = App.new(1, open_to(3))
-  app.bring_home(balls_home)
+  app.proceed()
+  end_with(edit app, balls_home)
   expect app.book.records(3).balls_home == balls_home and app.has_passed() == (next_level == 4)
   expect cards.verdict(app).starts_with("She needs 3") == (next_level == 3)
   app.proceed()
@@ -63,14 +58,17 @@ test "it takes three balls home to pass, however many are left behind" {
 
 test "a level's records may come from different outings" {
   var app = App.new(1, Book.empty().including(1, scores(1, 9, none)))
-  app.bring_home(4)
-  expect app.book.records(1) == scores(4, 9, none)
+  app.proceed()
+  end_with(edit app, 2)
+  expect app.book.records(1) == scores(2, 9, none)
 }
 
 test "a seed gives the same second park, whether or not she passes the first level" {
   var passed = App.new(7), failed = App.new(7)
-  passed.bring_home(3)
-  failed.bring_home(0)
+  passed.proceed()
+  end_with(edit passed, 3)
+  failed.proceed()
+  end_with(edit failed, 0)
   passed.proceed()
   failed.proceed()
   expect passed.level == 2 and failed.level == 1
@@ -83,8 +81,10 @@ test "a seed gives the same parks in the same order, however the outings go" (
 ) {
   var one = App.new(seed), other = App.new(seed)
   for (one_passes, other_passes) in outcomes {
-    one.bring_home(if one_passes { 3 } else { 0 })
-    other.bring_home(if other_passes { 3 } else { 0 })
+    one.proceed()
+    end_with(edit one, if one_passes { 3 } else { 0 })
+    other.proceed()
+    end_with(edit other, if other_passes { 3 } else { 0 })
     one.proceed()
     other.proceed()
     expect one.outing.park.obstacles == other.outing.park.obstacles
@@ -121,37 +121,24 @@ test "on another try, the same keys at the same ticks give the same result" {
 
 test "trying again after a pass keeps the level, and uses up no park" {
   var retried = App.new(7), straight = App.new(7)
-  retried.bring_home(3)
+  retried.proceed()
+  end_with(edit retried, 3)
   retried.try_again()
   expect retried.level == 1 and retried.outing.park.obstacles == straight.outing.park.obstacles
 
-  retried.bring_home(3)
-  straight.bring_home(3)
+  retried.proceed()
+  end_with(edit retried, 3)
+  straight.proceed()
+  end_with(edit straight, 3)
   retried.proceed()
   straight.proceed()
   expect retried.outing.park.obstacles == straight.outing.park.obstacles
 }
 
-// Ends the outing that's being played, with this score, once this many ticks have gone by.
-pub fn end_with(edit app: App, balls_home: Size, juggle: Size, ticks: Size) {
-  (count, ticks_left) = (level.ball_count(app.level), level.ticks(app.level) - ticks + 1)
-  app.outing = outing.about_to_score(balls_home, count, juggle, ticks_left)
-  app.tick()
-  expect app.phase == :results
-}
-
-// Starts an outing that has this juggle so far, and this many ticks to go.
-pub fn start_with(edit app: App, juggle: Size, ticks_left: Size) {
-  while app.phase != :playing { app.proceed() }
-  app.outing = outing.about_to_score(0, level.ball_count(app.level), juggle, ticks_left)
-}
-
-pub fn meet_thief(edit app: App) { outing.add_thief(edit app.outing) }
-
 test "spare barks aren't carried over, and an outing with barks counts toward the records" {
   var app = App.new(1)
   app.proceed()
-  outing.let_terrier_steal(edit app.outing)
+  let_terrier_steal(edit app)
   app.bark()
   expect app.outing.barks_left == 2
   app.play_well()
@@ -164,17 +151,27 @@ test "a level's records build up, as far as every ball home on the very last tic
   var app = App.new(1, Book.empty().including(1, scores(3, 17, 161)))
   expect app.level == 2 and app.outing.collection.size == 4
   app.proceed()
-  end_with(edit app, 2, juggle: 6, ticks: 3600)
+  end_with(edit app, 2, juggle: 6)
   expect app.book.records(2) == scores(2, 6, none) and not app.book.is_open(3)
 
   app.proceed()
   app.proceed()
-  end_with(edit app, 3, juggle: 5, ticks: 3600)
+  end_with(edit app, 3, juggle: 5)
   expect app.book.records(2) == scores(3, 6, none) and app.book.is_open(3)
 
   app.try_again()
-  app.outing = outing.down_to_the_wire()
-  app.sit_it_out()
+  app.proceed()
+
+  // Two balls get home, and she reaches the blanket with the other two on the very last tick.
+  balls = [
+    lying(:tennis, 175, 18),
+    lying(:sponge, 178, 18),
+    lying(:football, 195, 18),
+    lying(:tennis, 195, 18),
+  ]
+  replace_outing(edit app, staged(Spot { x: 170, y: 18 }, balls, ticks: 40, juggle: 6))
+  app.steer(:east)
+  sit_out(edit app)
   expect app.outing.ticks_left == 0 and app.book.records(2) == scores(4, 6, 900)
   expect app.book.records(1) == scores(3, 17, 161)
 }
@@ -209,15 +206,10 @@ test "the book and the file agree with a plain list of outings" (steps: Steps) {
       :down => app.move_mark(:south)
       :restart => app = App.new(1, book_file.load())
       :finish(balls, juggle, ticks) => {
-        while app.phase != :playing { app.proceed() }
+        go_out(edit app)
         is_clean = balls >= app.level + 2
         balls_home = if is_clean { app.level + 2 } else { balls }
-        end_with(
-          edit app,
-          balls_home,
-          juggle,
-          if is_clean { ticks } else { level.ticks(app.level) },
-        )
+        end_with(edit app, balls_home, juggle, if is_clean { some(Size(ticks)) } else { none })
         tenths = if is_clean { some(Size((ticks + 3) / 4)) } else { none }
         history.push(Ended { level: app.level, balls_home, juggle, tenths })
       }

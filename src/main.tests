@@ -5,7 +5,7 @@ import sockets { FakeSignals }
 import system { FakeDisk, FakeLog, FakeStdin, FakeStdout }
 import unix { FakeTerminal }
 import extra/tui
-import ./app { start_with }
+import ./helpers/apps { end_with, go_out, skip_to }
 import ./helpers/books { at_level_1, environment, open_to, path, scores }
 import ./scene
 
@@ -234,13 +234,17 @@ test "however the game ends, it saves what a failed save left out or says so, an
   var state = App.new(1), best = 0, has_failed = false
   for juggle in [5, 3][..each(0..=2)] {
     meddle(each(Meddling.untouched, Meddling.spoiled, Meddling.removed))
-    start_with(edit state, juggle, ticks_left: 1)
-    state.tick()
+    go_out(edit state)
+    end_with(edit state, 0, juggle)
     (best, has_failed) = (max(best, juggle), is_spoiled())
   }
 
   // An outing that's abandoned doesn't count, however well it's going.
-  if each(true, false) { start_with(edit state, juggle: 99, ticks_left: 999) }
+  if each(true, false) {
+    go_out(edit state)
+    skip_to(edit state, ticks_left: 999, juggle: 99)
+  }
+
   last = each(Meddling.all)
   meddle(last)
   (before, is_unsaved) = (copy Fs.files, has_failed and is_spoiled())
@@ -258,7 +262,8 @@ test "with no place for the book, it still says as it ends that it couldn't save
   run_as_written()
   Env.vars = Map()
   var state = App.new(1)
-  start_with(edit state, juggle: 5, ticks_left: 2)
+  state.proceed()
+  skip_to(edit state, ticks_left: 2, juggle: 5)
   quit_by(each(WayOut.all), edit state, is_unsaved: true)
   expect Log.lines == ["room-for-two-balls: couldn't save the book"] and Fs.files.is_empty()
 }

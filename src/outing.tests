@@ -255,32 +255,6 @@ test "a ball that stops at her feet can be grabbed again, once its flight is ove
   expect outing.mouth.held == [:tennis, :sponge]
 }
 
-// In the next tick, this many of the balls get home.
-pub fn about_to_score(balls_home: Size, count: Size, juggle: Size, ticks_left: Size) -> Outing {
-  balls =
-    List.filled_by(count, at => (Ball.tennis, ground.X(if at < balls_home { 190 } else { 50 })))
-  Outing { ..running_from(0, balls, ticks_left), longest_juggle: juggle }
-}
-
-// After a juggle of 6, two balls get home, and she reaches the blanket with the other two on the
-// very last tick.
-pub fn down_to_the_wire() -> Outing {
-  balls: List<(Ball, ground.X)> = [(:tennis, 175), (:sponge, 178), (:football, 195), (:tennis, 195)]
-  Outing { ..running_from(170, balls, 40), longest_juggle: 6 }
-}
-
-// A terrier turns up five spots east of her, with a football of its own.
-pub fn add_thief(edit outing: Outing) {
-  outing.collection.push(:football)
-  outing.rivals.push(thief(:terrier, :football, outing.retriever.spot.x + 5, 18))
-}
-
-// The terrier turns up five spots east of her, with the last of the loose balls.
-pub fn let_terrier_steal(edit outing: Outing) {
-  stolen = outing.loose.pop() else panic("a ball is loose")
-  outing.rivals[0] = thief(:terrier, stolen.ball, outing.retriever.spot.x + 5, 18)
-}
-
 // She sits at (x, 18) among these rivals, holding a tennis ball and then a sponge ball.
 fn sitting_among(x: ground.X, rivals: [Rival], obstacles: [Obstacle] = []) -> Outing {
   staged(Spot { x, y: 18 }, held: [:tennis, :sponge], rivals: rivals, obstacles: obstacles)

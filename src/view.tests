@@ -1,9 +1,10 @@
 // A Session runs the view with no terminal.
 import io
 import system { FakeDisk, FakeLog }
-import ./app { Phase, end_with, meet_thief }
+import ./app { Phase }
 import ./book { Book }
 import ./book_file
+import ./helpers/apps { end_with, let_terrier_steal, sit_out, sit_until }
 import ./helpers/books { at_level_1, environment, open_to, path, scores }
 import ./player
 
@@ -84,7 +85,7 @@ test "the scoreboard follows her first pop" {
 test "the owner whistles twice before the last time" {
   (seconds, whistle) = each((20, "Fweet!"), (10, "Fweet, fweet!"))
   var game = after_pressing("a")
-  while game.state.outing.ticks_left > seconds * 40 + 1 { game.state.tick() }
+  sit_until(edit game.state, seconds * 40 + 1)
   expect not game.screen().contains(whistle)
   game.wait(1)
   expect game.screen().contains(whistle)
@@ -128,7 +129,7 @@ test "a held Esc only pauses, and Enter carries on with the same outing" {
 
 test "an Esc just after the last whistle leaves the results up" {
   var game = after_pressing(" ")
-  while game.state.phase == :playing { game.state.tick() }
+  sit_out(edit game.state)
   game.press("\x1b")
   expect not game.session.has_quit() and game.screen().contains("Home time")
 }
@@ -137,7 +138,7 @@ test "the results show both scores, and stay up under running keys" {
   var game = after_pressing("d")
   game.wait(65)
   game.press(" ")
-  while game.state.phase == :playing { game.state.tick() }
+  sit_out(edit game.state)
   game.press("dq ")
   expect game.screen().contains("Longest juggle  1 ") and game.screen().contains("0 of 3")
   expect game.screen().contains("She needs 3 home")
@@ -146,7 +147,7 @@ test "the results show both scores, and stay up under running keys" {
 
   // In the next outing she never moves.
   game.press("\r")
-  while game.state.phase == :playing { game.state.tick() }
+  sit_out(edit game.state)
   expect game.card().has("Longest juggle 0 record 1")
 }
 
@@ -179,7 +180,7 @@ fn showing(phase: Phase, has_room: Bool) -> Game {
   }
 
   if phase == :paused { game.state.pause() }
-  while phase == :results and game.state.phase == :playing { game.state.tick() }
+  if phase == :results { sit_out(edit game.state) }
   if not has_room { game.session.resize((70, 20)) }
   game.wait(1)
   game
@@ -310,7 +311,7 @@ test "the results show the level's records, and say which are new" {
   expect game.card().has("Time 16.0 seconds record 16.0 seconds New record")
 
   game.press("r\r")
-  end_with(edit game.state, 2, juggle: 0, ticks: 3000)
+  end_with(edit game.state, 2)
   expect game.card().has("Time no time record 16.0 seconds") and not game.screen().contains("New")
   expect game.state.book == Book.empty().including(1, scores(3, 20, 160))
   expect game.state.book.is_open(2)
@@ -398,10 +399,10 @@ test "picking a level keeps the park, and a seed's next park follows as ever" {
   expect game.state.outing.park.obstacles == plain.state.outing.park.obstacles
 
   game.press("\r")
-  end_with(edit game.state, 3, juggle: 0, ticks: 3600)
+  end_with(edit game.state, 3)
   game.press("\r")
   plain.press("\r")
-  end_with(edit plain.state, 0, juggle: 0, ticks: 3000)
+  end_with(edit plain.state, 0)
   plain.press("\r")
   expect game.screen().contains("level 3")
   expect game.state.outing.park.obstacles == plain.state.outing.park.obstacles
@@ -448,7 +449,7 @@ test "a file that's spoiled during an outing is left alone, and the next save ha
 
   if each(true, false) { io.remove(path) } else { io.remove_tree("/state") }
   game.press("\r\r")
-  end_with(edit game.state, 2, juggle: 6, ticks: 3600)
+  end_with(edit game.state, 2, juggle: 6)
   expect not game.screen().contains("Couldn't")
   expect book_file.load()
     == open_to(3).including(1, scores(3, 17, 161)).including(2, scores(3, 6, none))
@@ -458,7 +459,7 @@ test "a book that can't be, and turns up during an outing, is left alone and isn
   var game = playing_level_1()
   contents = each(books.impossible_files())
   Fs.write_file(path, contents)
-  end_with(edit game.state, 1, juggle: 2, ticks: 3000)
+  end_with(edit game.state, 1, juggle: 2)
   expect game.card().has("Couldn't save the book") and Fs.files[path] == contents.bytes
   expect game.state.book == at_level_1(1, 2, none)
 }
@@ -476,10 +477,11 @@ fn Game.key_line(edit self) -> Text { @screen().lines()[23].trim() }
 
 test "F barks, small or capital, whether she's running or sitting" {
   var game = after_pressing(each("d", " "))
-  meet_thief(edit game.state)
+  let_terrier_steal(edit game.state)
   before = copy game.state.outing
   game.press(each("f", "F"))
-  expect game.state.outing.loose.size == 4 and game.state.outing.retriever == before.retriever
+  expect game.state.outing.loose.size == before.loose.size + 1
+    and game.state.outing.retriever == before.retriever
   expect game.key_line()
     == "Arrows or WASD run   QEZC diagonally   Space sit   F bark (2 left)   Esc pause"
 }
@@ -491,14 +493,14 @@ test "she has three barks, which only a thief uses up, and R gives them back" {
   expect game.screen() == start and game.key_line().contains("F bark (3 left)")
 
   for left in [2, 1, 0] {
-    meet_thief(edit game.state)
+    let_terrier_steal(edit game.state)
     game.press("ff")
     expect game.key_line().contains("F bark ({left} left)")
     expect game.state.outing.rivals.all(rival => rival.ball() is none)
     game.wait(41)
   }
 
-  meet_thief(edit game.state)
+  let_terrier_steal(edit game.state)
   (before, screen) = (copy game.state.outing, game.screen())
   game.press("f")
   expect game.state.outing.rivals == before.rivals and game.state.outing.loose == before.loose
@@ -513,7 +515,7 @@ test "F does nothing on a card or the notice, then or afterward" {
   (phase, has_room) = (each(Phase.all), each(true, false))
   if phase == :playing and has_room { return }
   var game = showing(phase, has_room)
-  meet_thief(edit game.state)
+  let_terrier_steal(edit game.state)
   (before, screen) = (copy game.state.outing, game.screen())
   game.press(each("f", "F"))
   expect game.screen() == screen
@@ -524,14 +526,14 @@ test "F does nothing on a card or the notice, then or afterward" {
   game.wait(1)
   expect game.state.outing.barks_left == 3
   if phase is :briefing | :playing | :paused {
-    expect game.state.phase == :playing and game.state.outing.rivals[1].ball() == :football
+    expect game.state.phase == :playing and game.state.outing.rivals[0].ball() == :football
   }
 }
 
 fn Game.commentary(edit self) -> Text { @screen().lines()[22].trim() }
 
 fn Game.bark_at_thief(edit self) {
-  meet_thief(edit @state)
+  let_terrier_steal(edit @state)
   @press("f")
 }
 
@@ -559,7 +561,7 @@ test "Woof! shows for 40 ticks from the latest bark, and a pause doesn't use the
 test "a warning whistle hides Woof!, which shows before and after it" {
   seconds = each(20, 10)
   var game = after_pressing("a")
-  while game.state.outing.ticks_left > seconds * 40 + 1 { game.state.tick() }
+  sit_until(edit game.state, seconds * 40 + 1)
   game.bark_at_thief()
   expect game.commentary() == "Woof!"
   game.wait(1)
@@ -596,7 +598,7 @@ test "the commentary follows a first run east, from the first ball to a juggle o
 test "the scoreboard's clock is in reverse video for the last ten seconds" {
   (ticks_left, clock, is_reversed) = each((401, "Whistle 11s", false), (400, "Whistle 10s", true))
   var game = after_pressing("")
-  while game.state.outing.ticks_left > ticks_left { game.state.tick() }
+  sit_until(edit game.state, ticks_left)
   expect game.frame().runs()[0].first_where(run => run.text.contains(clock)) is some(shown)
     and shown.style == Style { reverse: is_reversed }
 }
@@ -604,7 +606,7 @@ test "the scoreboard's clock is in reverse video for the last ten seconds" {
 test "the results say that three balls of four will do" {
   var game = new_game(book: open_to(2))
   game.press("\r")
-  end_with(edit game.state, 3, juggle: 0, ticks: 3600)
+  end_with(edit game.state, 3)
   expect game.card().has("That'll do, though she keeps looking back for the rest.")
   expect game.card().has("Balls home 3 of 4 record 3 New record")
 }
