@@ -4,7 +4,7 @@ import ./ground { Spot }
 import ./helpers/apps { end_with, go_out, let_terrier_steal, sit_out }
 import ./helpers/books { environment, open_to, scores }
 import ./helpers/outings { lying, staged }
-import ./player
+import ./helpers/player
 
 with Env = environment(), Log = FakeLog.new(), Fs, Disk, FileInfo, FileControl = FakeDisk.new()
 

@@ -1,7 +1,7 @@
 import ./ball { Loose }
 import ./ground { Heading }
 import ./outing { Outing }
-import ./player
+import ./helpers/player
 import ./routes { Routes }
 
 fn outing_at(level: Level, seed: Int) -> Outing {

@@ -6,7 +6,7 @@ import ./app { App }
 import ./book
 import ./helpers/books { path }
 import ./main
-import ./player
+import ./helpers/player
 
 fn is_showing(game: HostProcess, text: Str) -> Bool {
   var pane = tui.Pane.new(80, 24, 0)
@@ -22,7 +22,7 @@ fn win_level_1(game: HostProcess) -> Int {
   wait(10ms)  // Each key then falls between two ticks.
   while not outing.is_over() {
     heading = player.choose_heading(outing)
-    game.type_text(["w", "e", "d", "c", "s", "z", "a", "q"][Int(heading)])
+    game.type_text(player.key_for(heading))
     outing.steer(heading)
     for _ in 0..player.reaction_ticks {
       outing.tick()

@@ -1,4 +1,3 @@
-// A Session runs the view with no terminal.
 import io
 import system { FakeDisk, FakeLog }
 import ./app { Phase }
@@ -6,51 +5,10 @@ import ./book { Book }
 import ./book_file
 import ./helpers/apps { end_with, let_terrier_steal, sit_out, sit_until }
 import ./helpers/books { at_level_1, environment, open_to, path, scores }
-import ./player
+import ./helpers/games { Game, after_pressing, new_game, showing }
+import ./helpers/player
 
 with Env = environment(), Log = FakeLog.new(), Fs, Disk, FileInfo, FileControl = FakeDisk.new()
-
-type Game { state: App, session: ui.Session }
-
-fn Game.frame(edit self) -> tui.Frame {
-  edit state = @state
-  @session.render((edit provider) => with ui.View = edit provider { show(edit state) })
-}
-
-fn Game.screen(edit self) -> Text { @frame().text() }
-
-fn Game.press(edit self, keys: Str) {
-  @session.send_keys(keys, uses_alt: false)
-  _ = @screen()
-}
-
-fn Game.wait(edit self, ticks: Int) {
-  for _ in 0..ticks {
-    @session.advance(25ms)
-    _ = @screen()
-  }
-}
-
-// Returns the lines of the card that's up, with single spaces.
-fn Game.card(edit self) -> List<Text> {
-  screen = @screen()
-  screen.lines().filter_map(line => {
-    (_, some(inside)) = line.cut_text("│") else return none
-    inside.cut_text("│").0.words().list().join(" ")
-  })
-}
-
-fn new_game(seed: u64 = 1, book: Book = Book.empty()) -> Game {
-  Game { state: App.new(seed, book), session: ui.Session.new((80, 24)) }
-}
-
-// Starts the first outing, and presses these keys.
-fn after_pressing(keys: Str) -> Game {
-  var game = new_game()
-  game.press("\r")
-  game.press(keys)
-  game
-}
 
 test "letters, capitals, digits and the keypad all steer her" {
   clockwise = each(
@@ -172,20 +130,6 @@ test "L does nothing while she plays, and quits from a window that's too small" 
   expect game.session.has_quit()
 }
 
-// Returns a game with this on the screen.
-fn showing(phase: Phase, has_room: Bool) -> Game {
-  var game = new_game()
-  if phase != :briefing {
-    game.press(if phase == :picking { "b" } else { "\ra" })
-  }
-
-  if phase == :paused { game.state.pause() }
-  if phase == :results { sit_out(edit game.state) }
-  if not has_room { game.session.resize((70, 20)) }
-  game.wait(1)
-  game
-}
-
 test "every card and the notice name L as the way to quit" {
   phase = each(Phase.briefing, Phase.picking, Phase.paused, Phase.results)
   var roomy = showing(phase, has_room: true), cramped = showing(phase, has_room: false)
@@ -230,9 +174,7 @@ test "Esc pauses a game that's being played, and does nothing else anywhere" {
 test "a whole outing can be won from the keyboard" {
   var game = after_pressing(""), was_called_home = false
   while game.state.phase == :playing {
-    game.press(
-      ["w", "e", "d", "c", "s", "z", "a", "q"][Int(player.choose_heading(game.state.outing))]
-    )
+    game.press(player.key_for(player.choose_heading(game.state.outing)))
     for _ in 0..player.reaction_ticks { game.state.tick() }
     if game.screen().contains("Run to the blanket!") { was_called_home = true }
   }
@@ -245,12 +187,12 @@ test "a whole outing can be won from the keyboard" {
 }
 
 test "any keys, in any window, leave the game showing or asking for room" (
-  steps: [(u8, u8, u8); 6],
+  steps: [(Heading?, u8, u8); 6],
 ) {
   var game = new_game()
-  for (key, columns, rows) in steps {
+  for (heading, columns, rows) in steps {
     game.session.resize((columns, rows / 2))
-    game.press("\r" + ["w", "e", "d", "c", "s", "z", "a", "q", " "][key % 9])
+    game.press("\r" + if heading is some(way) { player.key_for(way) } else { " " })
     game.wait(2)
     expect game.screen().contains("Whistle") == (columns >= 80 and rows / 2 >= 24)
   }
@@ -368,10 +310,6 @@ test "B opens the book from a briefing, and does nothing anywhere else" {
   }
 }
 
-fn Game.marked(edit self) -> List<Text> {
-  @card().filter(line => line.starts_with(">")).map(line => line.first_bytes(9))
-}
-
 test "the keys that run north and south move the mark among the open levels, without wrapping" {
   (north, south) =
     each(("\x1b[A", "\x1b[B"), ("w", "s"), ("W", "S"), ("w", "x"), ("W", "X"), ("8", "2"))
@@ -473,8 +411,6 @@ test "with neither variable set, the results say so, and play goes on with the r
   expect game.card().has("Level 1 3 17 16.1 seconds") and game.marked() == ["> Level 2"]
 }
 
-fn Game.key_line(edit self) -> Text { @screen().lines()[23].trim() }
-
 test "F barks, small or capital, whether she's running or sitting" {
   var game = after_pressing(each("d", " "))
   let_terrier_steal(edit game.state)
@@ -528,13 +464,6 @@ test "F does nothing on a card or the notice, then or afterward" {
   if phase is :briefing | :playing | :paused {
     expect game.state.phase == :playing and game.state.outing.rivals[0].ball() == :football
   }
-}
-
-fn Game.commentary(edit self) -> Text { @screen().lines()[22].trim() }
-
-fn Game.bark_at_thief(edit self) {
-  let_terrier_steal(edit @state)
-  @press("f")
 }
 
 test "Woof! shows for 40 ticks from the latest bark, and a pause doesn't use them up" {

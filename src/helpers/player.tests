@@ -1,13 +1,16 @@
 // A simple player, for tests. It gets behind the last ball and runs at it, unless a good pop is
 // already at hand.
-import ./ball { Ball, Loose }
-import ./ground { Heading, Spot }
-import ./outing { Outing }
-import ./park { Park, home, is_on_blanket }
-import ./routes { Routes }
+import ../ball { Ball, Loose }
+import ../ground { Heading, Spot }
+import ../outing { Outing }
+import ../park { Park, home, is_on_blanket }
+import ../routes { Routes }
 
 // It presses a key at most every 150 ms.
 pub const reaction_ticks = 6
+
+// The letter that makes her run this way.
+pub fn key_for(heading: Heading) -> Text { ["w", "e", "d", "c", "s", "z", "a", "q"][Int(heading)] }
 
 pub fn play(edit outing: Outing) {
   while not outing.is_over() {
