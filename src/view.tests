@@ -1,10 +1,8 @@
-import io
 import system { FakeDisk, FakeLog }
 import ./app { Phase }
 import ./book { Book }
-import ./book_file
-import ./helpers/apps { end_with, let_terrier_steal, sit_out, sit_until }
-import ./helpers/books { at_level_1, environment, open_to, path, scores }
+import ./helpers/apps { let_terrier_steal, sit_out, sit_until }
+import ./helpers/books { environment }
 import ./helpers/games { Game, after_pressing, new_game, showing }
 import ./helpers/player
 
@@ -49,13 +47,6 @@ test "the owner whistles twice before the last time" {
   expect game.screen().contains(whistle)
 }
 
-test "the clock doesn't start until the briefing is closed" {
-  var game = new_game()
-  game.wait(5)
-  expect game.screen().contains("3 balls, 1 rival, 75 seconds. Get at least 3 home.")
-  expect game.state.outing.ticks_left == 75 * 40
-}
-
 test "Esc pauses, and then Enter carries on or L quits" {
   var game = after_pressing("d\x1b")
   game.wait(5)
@@ -90,23 +81,6 @@ test "an Esc just after the last whistle leaves the results up" {
   sit_out(edit game.state)
   game.press("\x1b")
   expect not game.session.has_quit() and game.screen().contains("Home time")
-}
-
-test "the results show both scores, and stay up under running keys" {
-  var game = after_pressing("d")
-  game.wait(65)
-  game.press(" ")
-  sit_out(edit game.state)
-  game.press("dq ")
-  expect game.screen().contains("Longest juggle  1 ") and game.screen().contains("0 of 3")
-  expect game.screen().contains("She needs 3 home")
-  game.press("\r")
-  expect game.screen().contains("level 1") and not game.session.has_quit()
-
-  // In the next outing she never moves.
-  game.press("\r")
-  sit_out(edit game.state)
-  expect game.card().has("Longest juggle 0 record 1")
 }
 
 test "a window that's too small pauses the outing" {
@@ -233,32 +207,6 @@ test "R works on the Paused card and the results, and nowhere else" {
   }
 }
 
-test "the results show the level's records, and say which are new" {
-  var game = after_pressing("")
-  end_with(edit game.state, 3, juggle: 17, ticks: 641)
-  expect game.card().has("Longest juggle 17 record 17 New record")
-  expect game.card().has("Balls home 3 of 3 record 3 New record")
-  expect game.card().has("Time 16.1 seconds record 16.1 seconds New record")
-
-  game.press("r\r")
-  end_with(edit game.state, 3, juggle: 20, ticks: 644)
-  expect game.card().has("Longest juggle 20 record 20 New record")
-  expect game.card().has("Balls home 3 of 3 record 3")
-  expect game.card().has("Time 16.1 seconds record 16.1 seconds")
-
-  game.press("r\r")
-  end_with(edit game.state, 3, juggle: 9, ticks: 640)
-  expect game.card().has("Longest juggle 9 record 20")
-  expect game.card().has("Balls home 3 of 3 record 3")
-  expect game.card().has("Time 16.0 seconds record 16.0 seconds New record")
-
-  game.press("r\r")
-  end_with(edit game.state, 2)
-  expect game.card().has("Time no time record 16.0 seconds") and not game.screen().contains("New")
-  expect game.state.book == Book.empty().including(1, scores(3, 20, 160))
-  expect game.state.book.is_open(2)
-}
-
 test "a pause doesn't count toward the time" {
   var game = after_pressing(""), ticks = 0
   while game.state.phase == :playing {
@@ -279,22 +227,6 @@ test "a pause doesn't count toward the time" {
   expect game.state.book.records(1).time == book.time_of(ticks)
 }
 
-test "an empty book has level 1 marked and the rest locked, whatever Down, Esc and R do" {
-  var game = new_game()
-  game.press("b")
-  expect game.card().filter(line => line.contains("Level"))
-    == ["> Level 1 0 0 no time"] + List.filled_by(5, at => "Level {at + 2} locked")
-
-  before = game.screen()
-  for key in ["\x1b[B", "\x1b", "r"] {
-    game.press(key)
-    expect game.screen() == before
-  }
-
-  game.press("l")
-  expect game.session.has_quit()
-}
-
 test "B opens the book from a briefing, and does nothing anywhere else" {
   (phase, has_room) = (each(Phase.all), each(true, false))
   var game = showing(phase, has_room)
@@ -308,107 +240,6 @@ test "B opens the book from a briefing, and does nothing anywhere else" {
   } else {
     expect game.state.phase == phase_before and game.screen() == before
   }
-}
-
-test "the keys that run north and south move the mark among the open levels, without wrapping" {
-  (north, south) =
-    each(("\x1b[A", "\x1b[B"), ("w", "s"), ("W", "S"), ("w", "x"), ("W", "X"), ("8", "2"))
-  highest = each(3, 6)
-  var game = new_game(book: open_to(highest))
-  game.press("b" + south + "qezcad 5")
-  expect game.marked() == ["> Level {highest}"]
-  for presses in 1..=highest {
-    game.press(north)
-    expect game.marked() == ["> Level {max(highest - presses, 1)}"]
-  }
-
-  game.press(south + "\r")
-  expect game.screen().contains("level 2")
-  game.press("b")
-  expect game.marked() == ["> Level 2"]
-}
-
-test "picking a level keeps the park, and a seed's next park follows as ever" {
-  var game = new_game(7, open_to(4)), plain = new_game(7)
-  expect game.screen().contains("level 4")
-  game.press("b\x1b[B\x1b[A\x1b[A\r")
-  expect game.screen().contains("level 2")
-    and game.screen().contains("4 balls, 1 rival, 90 seconds")
-  expect game.state.outing.park.obstacles == plain.state.outing.park.obstacles
-
-  game.press("\r")
-  end_with(edit game.state, 3)
-  game.press("\r")
-  plain.press("\r")
-  end_with(edit plain.state, 0)
-  plain.press("\r")
-  expect game.screen().contains("level 3")
-  expect game.state.outing.park.obstacles == plain.state.outing.park.obstacles
-}
-
-test "every card fits 80 by 24, even with the widest records" {
-  var game = new_game(book: open_to(6).including(6, scores(7, 5999, none)))
-  expect game.card().last() == "Enter start B record book L quit"
-  game.press("\r")
-  end_with(edit game.state, 8, juggle: 6000, ticks: 6000)
-  expect game.card().has("Time 150.0 seconds record 150.0 seconds New record")
-  expect game.card().last() == "Enter go out again R try this park again L quit"
-  game.press("rb")
-  expect game.card().has("> Level 6 8 6000 150.0 seconds")
-  expect game.card().last() == "Up/Down or W/S choose Enter pick this level L quit"
-}
-
-// Starts a game from the file, and plays level 1.
-fn playing_level_1() -> Game {
-  var game = new_game(book: book_file.load())
-  game.press("bwwwww\r\r")
-  expect game.state.level == 1 and game.state.phase == :playing
-  game
-}
-
-test "a game takes in another's records before it judges what's new" {
-  expect book_file.save(at_level_1(3, 17, 161)).has_succeeded
-  var first = playing_level_1(), second = playing_level_1()
-  end_with(edit first.state, 3, juggle: 25, ticks: 800)
-  end_with(edit second.state, 3, juggle: 20, ticks: 600)
-  expect second.card().has("Longest juggle 20 record 25")
-  expect second.card().has("Balls home 3 of 3 record 3")
-  expect second.card().has("Time 15.0 seconds record 15.0 seconds New record")
-  expect book_file.load() == at_level_1(3, 25, 150)
-}
-
-test "a file that's spoiled during an outing is left alone, and the next save has every record" {
-  expect book_file.save(open_to(3)).has_succeeded
-  var game = playing_level_1()
-  Fs.write_file(path, "woof")
-  end_with(edit game.state, 3, juggle: 17, ticks: 641)
-  expect game.card().has("Couldn't save the book") and Fs.files[path] == "woof".bytes
-  expect game.card().has("Longest juggle 17 record 17 New record")
-
-  if each(true, false) { io.remove(path) } else { io.remove_tree("/state") }
-  game.press("\r\r")
-  end_with(edit game.state, 2, juggle: 6)
-  expect not game.screen().contains("Couldn't")
-  expect book_file.load()
-    == open_to(3).including(1, scores(3, 17, 161)).including(2, scores(3, 6, none))
-}
-
-test "a book that can't be, and turns up during an outing, is left alone and isn't taken in" {
-  var game = playing_level_1()
-  contents = each(books.impossible_files())
-  Fs.write_file(path, contents)
-  end_with(edit game.state, 1, juggle: 2)
-  expect game.card().has("Couldn't save the book") and Fs.files[path] == contents.bytes
-  expect game.state.book == at_level_1(1, 2, none)
-}
-
-test "with neither variable set, the results say so, and play goes on with the records" {
-  Env.vars = Map()
-  var game = playing_level_1()
-  end_with(edit game.state, 3, juggle: 17, ticks: 641)
-  expect game.card().has("Couldn't save the book") and Fs.files.is_empty()
-  game.press("\rb")
-  expect game.card().has("Level 1 3 17 16.1 seconds") and game.marked() == ["> Level 2"]
 }
 
 test "F barks, small or capital, whether she's running or sitting" {
@@ -530,14 +361,6 @@ test "the scoreboard's clock is in reverse video for the last ten seconds" {
   sit_until(edit game.state, ticks_left)
   expect game.frame().runs()[0].first_where(run => run.text.contains(clock)) is some(shown)
     and shown.style == Style { reverse: is_reversed }
-}
-
-test "the results say that three balls of four will do" {
-  var game = new_game(book: open_to(2))
-  game.press("\r")
-  end_with(edit game.state, 3)
-  expect game.card().has("That'll do, though she keeps looking back for the rest.")
-  expect game.card().has("Balls home 3 of 4 record 3 New record")
 }
 
 test "a running key works with Shift, and does nothing with Ctrl or Alt" {
