@@ -1,12 +1,15 @@
+// The keys and the window. cards.tests and status.tests have what the screen says.
 import system { FakeDisk, FakeLog }
 import ./app { Phase }
 import ./book { Book }
-import ./helpers/apps { let_terrier_steal, sit_out, sit_until }
+import ./helpers/apps { let_terrier_steal, sit_out }
 import ./helpers/books { environment }
 import ./helpers/games { Game, after_pressing, new_game, showing }
 import ./helpers/player
 
 with Env = environment(), Log = FakeLog.new(), Fs, Disk, FileInfo, FileControl = FakeDisk.new()
+
+// ---- Running and sitting ----
 
 test "letters, capitals, digits and the keypad all steer her" {
   clockwise = each(
@@ -21,128 +24,18 @@ test "letters, capitals, digits and the keypad all steer her" {
   }
 }
 
+test "a running key works with Shift, and does nothing with Ctrl or Alt" {
+  (ctrl_right, alt_right, ctrl_d, shift_right) = ("\x1b[1;5C", "\x1b[1;3C", "\x04", "\x1b[1;2C")
+  var game = after_pressing(each(ctrl_right, alt_right, ctrl_d))
+  game.wait(5)
+  expect game.state.phase == :playing and game.state.outing.ticks_left == 75 * 40 - 5
+  expect not game.state.outing.retriever.is_running
+  game.press(shift_right)
+  expect game.state.outing.retriever.is_running and game.state.outing.retriever.heading == :east
+}
+
 test "Space or 5 makes her sit" {
   expect not after_pressing(each("d ", "d5")).state.outing.retriever.is_running
-}
-
-test "the scoreboard follows her first pop" {
-  var game = after_pressing("d")
-  expect game.screen().contains("Mouth empty")
-  game.wait(45)
-  expect game.screen().contains("Mouth ● tennis then ✚ sponge")
-  game.wait(20)
-  expect game.screen().contains("Mouth ✚ sponge then ◆ football")
-  expect game.screen().contains("Juggle 1 (best 1)  Home 0/3  Whistle 74s")
-  game.press(" ")
-  while game.state.outing.juggle > 0 { game.wait(1) }
-  expect game.screen().contains("Juggle 0 (best 1)")
-}
-
-test "the owner whistles twice before the last time" {
-  (seconds, whistle) = each((20, "Fweet!"), (10, "Fweet, fweet!"))
-  var game = after_pressing("a")
-  sit_until(edit game.state, seconds * 40 + 1)
-  expect not game.screen().contains(whistle)
-  game.wait(1)
-  expect game.screen().contains(whistle)
-}
-
-test "Esc pauses, and then Enter carries on or L quits" {
-  var game = after_pressing("d\x1b")
-  game.wait(5)
-  expect game.screen().contains("Paused") and not game.session.has_quit()
-  game.press("\r")
-  game.wait(5)
-  expect game.state.outing.ticks_left == 75 * 40 - 5
-  game.press("\x1b")
-  game.press("l")
-  expect game.session.has_quit()
-}
-
-test "a held Esc only pauses, and Enter carries on with the same outing" {
-  var game = after_pressing("d")
-  game.wait(20)
-  before = copy game.state.outing
-  for _ in 0..10 {
-    game.press("\x1b")
-    game.wait(1)
-  }
-
-  expect not game.session.has_quit() and game.screen().contains("Paused")
-  game.press("\r")
-  expect game.state.phase == :playing and game.state.outing.ticks_left == before.ticks_left
-  expect game.state.outing.retriever == before.retriever and game.state.outing.loose == before.loose
-  game.wait(5)
-  expect game.state.outing.ticks_left == before.ticks_left - 5
-}
-
-test "an Esc just after the last whistle leaves the results up" {
-  var game = after_pressing(" ")
-  sit_out(edit game.state)
-  game.press("\x1b")
-  expect not game.session.has_quit() and game.screen().contains("Home time")
-}
-
-test "a window that's too small pauses the outing" {
-  var game = after_pressing("d")
-  game.session.resize(each((79, 24), (80, 23), (1, 1), (0, 0)))
-  game.wait(5)
-  game.session.resize((300, 90))
-  expect game.screen().contains("Paused")
-}
-
-test "L does nothing while she plays, and quits from a window that's too small" {
-  var game = after_pressing("dl")
-  game.wait(10)
-  dog = game.state.outing.retriever
-  expect not game.session.has_quit() and dog.is_running and dog.spot.x == 7 and dog.heading == :east
-  game.session.resize(each((70, 20), (79, 24)))
-  game.wait(1)
-  game.press("\x1b")
-  expect not game.session.has_quit() and game.screen().contains("The park needs 80 columns")
-  game.press("L")
-  expect game.session.has_quit()
-}
-
-test "every card and the notice name L as the way to quit" {
-  phase = each(Phase.briefing, Phase.picking, Phase.paused, Phase.results)
-  var roomy = showing(phase, has_room: true), cramped = showing(phase, has_room: false)
-  expect roomy.screen().contains("L quit") and roomy.screen().count("quit") == 1
-  expect cramped.screen().words().list().join(" ").ends_with("or press L to quit.")
-}
-
-test "of all the keys, only L quits, and only from a card or the notice" {
-  (phase, has_room) = (each(Phase.all), each(true, false))
-  start = showing(phase, has_room).state
-  keys: List<Key> = [:escape, :enter, :tab, :backspace, :insert, :delete, :function(1)]
-    + [:up, :down, :left, :right, :home, :end, :page_up, :page_down]
-    + List.filled_by(95, at => Key.char(Char(u8(32 + at))))
-  for key in keys {
-    var game = Game {
-      state: start,
-      session: ui.Session.new(if has_room { (80, 24) } else { (70, 20) }),
-    }
-
-    for _ in 0..3 { game.session.send_event(:key(key, :plain)) }
-    game.wait(1)
-    expect game.session.has_quit()
-      == (key is :char('l') | :char('L') and (phase != :playing or not has_room))
-  }
-}
-
-test "Esc pauses a game that's being played, and does nothing else anywhere" {
-  var game = showing(each(Phase.all), has_room: each(true, false))
-  if game.state.phase == :playing {
-    game.press("\x1b")
-    expect game.state.phase == :paused
-  }
-
-  (phase, screen) = (game.state.phase, game.screen())
-  for presses in 1..=5 {
-    game.press("\x1b".repeat(presses))
-    game.wait(1)
-    expect not game.session.has_quit() and game.state.phase == phase and game.screen() == screen
-  }
 }
 
 test "a whole outing can be won from the keyboard" {
@@ -160,87 +53,7 @@ test "a whole outing can be won from the keyboard" {
   expect game.screen().contains("level 2") and game.screen().contains("4 balls")
 }
 
-test "any keys, in any window, leave the game showing or asking for room" (
-  steps: [(Heading?, u8, u8); 6],
-) {
-  var game = new_game()
-  for (heading, columns, rows) in steps {
-    game.session.resize((columns, rows / 2))
-    game.press("\r" + if heading is some(way) { player.key_for(way) } else { " " })
-    game.wait(2)
-    expect game.screen().contains("Whistle") == (columns >= 80 and rows / 2 >= 24)
-  }
-}
-
-test "R does nothing while she runs, and after a pause it goes back to the start of the outing" {
-  var game = new_game()
-  (start, briefing) = (copy game.state.outing, game.screen())
-  game.press("\rd")
-  while game.state.outing.juggle == 0 { game.wait(1) }
-  game.press("rRbB")
-  expect game.state.phase == :playing and game.state.outing.retriever.is_running
-
-  game.press("\x1b")
-  expect game.screen().contains("Enter carry on   R try again   L quit")
-  game.press(each("r", "R"))
-  again = copy game.state.outing
-  expect game.screen() == briefing and again.park.obstacles == start.park.obstacles
-  expect again.retriever == start.retriever and again.mouth.held.is_empty()
-  expect again.loose == start.loose and again.ticks_left == 75 * 40
-  expect again.rivals.map(rival => rival.spot) == start.rivals.map(rival => rival.spot)
-  expect game.state.book == Book.empty() and Fs.files.is_empty()
-}
-
-test "R works on the Paused card and the results, and nowhere else" {
-  (phase, has_room) = (each(Phase.all), each(true, false))
-  var game = showing(phase, has_room)
-  before = game.screen()
-  is_offered = has_room and phase is :paused | :results
-  expect before.contains("   R try ") == is_offered
-
-  phase_before = game.state.phase
-  game.press(each("r", "R"))
-  if is_offered {
-    expect game.state.phase == :briefing and game.screen().contains("Whistle 75s")
-  } else {
-    expect game.state.phase == phase_before and game.screen() == before
-  }
-}
-
-test "a pause doesn't count toward the time" {
-  var game = after_pressing(""), ticks = 0
-  while game.state.phase == :playing {
-    if ticks % player.reaction_ticks == 0 {
-      game.state.steer(player.choose_heading(game.state.outing))
-    }
-
-    game.state.tick()
-    ticks += 1
-    if ticks == 100 {
-      game.press("\x1b")
-      game.session.advance(1h)
-      game.wait(5)
-      game.press("\r")
-    }
-  }
-
-  expect game.state.book.records(1).time == book.time_of(ticks)
-}
-
-test "B opens the book from a briefing, and does nothing anywhere else" {
-  (phase, has_room) = (each(Phase.all), each(true, false))
-  var game = showing(phase, has_room)
-  (before, phase_before) = (game.screen(), game.state.phase)
-  is_offered = has_room and phase == :briefing
-  expect before.contains("   B record book") == is_offered
-
-  game.press(each("b", "B"))
-  if is_offered {
-    expect game.screen().contains("Record book")
-  } else {
-    expect game.state.phase == phase_before and game.screen() == before
-  }
-}
+// ---- Barking ----
 
 test "F barks, small or capital, whether she's running or sitting" {
   var game = after_pressing(each("d", " "))
@@ -297,81 +110,173 @@ test "F does nothing on a card or the notice, then or afterward" {
   }
 }
 
-test "Woof! shows for 40 ticks from the latest bark, and a pause doesn't use them up" {
-  var game = after_pressing("")
-  for _ in 0..each(1, 2) {
-    game.wait(10)
-    game.bark_at_thief()
-    expect game.commentary() == "Woof!"
-  }
+// ---- Pausing ----
 
-  game.press("\x1b")
-  game.wait(50)
-  game.press("\r")
-  game.wait(20)
-  game.press("f")  // There's no thief now, so this isn't a bark.
-  game.wait(19)
-  expect game.commentary() == "Woof!"
-  for _ in 0..2 {
-    game.wait(1)
-    expect not game.screen().contains("Woof!")
-  }
-}
-
-test "a warning whistle hides Woof!, which shows before and after it" {
-  seconds = each(20, 10)
-  var game = after_pressing("a")
-  sit_until(edit game.state, seconds * 40 + 1)
-  game.bark_at_thief()
-  expect game.commentary() == "Woof!"
-  game.wait(1)
-  expect game.commentary().starts_with("Fweet")
-
-  game.wait(3 * 40 - 1)
-  game.bark_at_thief()
-  expect game.commentary().starts_with("Fweet")
-  game.wait(1)
-  expect game.commentary() == "Woof!"
-}
-
-test "Woof! doesn't outlast its outing" {
-  var game = after_pressing("")
-  game.bark_at_thief()
-  game.press("\x1b")
-  game.press("r\r")
-  expect game.state.phase == :playing and not game.screen().contains("Woof!")
-}
-
-test "the commentary follows a first run east, from the first ball to a juggle of five" {
-  var game = new_game(7)
-  game.press("\r")
-  expect game.commentary() == "Run over a ball to pick it up."
-  game.press("d")
-  while game.state.outing.mouth.held.size < 2 { game.wait(1) }
-  expect game.commentary() == "Her mouth is full. Get behind a ball, and run at it toward home."
-  while game.state.outing.juggle < 1 { game.wait(1) }
-  expect game.commentary() == "Pop! Grab another while a ball is still rolling."
-  while 1 <= game.state.outing.juggle < 5 { game.wait(1) }
-  expect game.state.outing.juggle == 5 and game.commentary() == "She's juggling!"
-}
-
-test "the scoreboard's clock is in reverse video for the last ten seconds" {
-  (ticks_left, clock, is_reversed) = each((401, "Whistle 11s", false), (400, "Whistle 10s", true))
-  var game = after_pressing("")
-  sit_until(edit game.state, ticks_left)
-  expect game.frame().runs()[0].first_where(run => run.text.contains(clock)) is some(shown)
-    and shown.style == Style { reverse: is_reversed }
-}
-
-test "a running key works with Shift, and does nothing with Ctrl or Alt" {
-  (ctrl_right, alt_right, ctrl_d, shift_right) = ("\x1b[1;5C", "\x1b[1;3C", "\x04", "\x1b[1;2C")
-  var game = after_pressing(each(ctrl_right, alt_right, ctrl_d))
+test "Esc pauses, and then Enter carries on or L quits" {
+  var game = after_pressing("d\x1b")
   game.wait(5)
-  expect game.state.phase == :playing and game.state.outing.ticks_left == 75 * 40 - 5
-  expect not game.state.outing.retriever.is_running
-  game.press(shift_right)
-  expect game.state.outing.retriever.is_running and game.state.outing.retriever.heading == :east
+  expect game.screen().contains("Paused") and not game.session.has_quit()
+  game.press("\r")
+  game.wait(5)
+  expect game.state.outing.ticks_left == 75 * 40 - 5
+  game.press("\x1b")
+  game.press("l")
+  expect game.session.has_quit()
 }
+
+test "a held Esc only pauses, and Enter carries on with the same outing" {
+  var game = after_pressing("d")
+  game.wait(20)
+  before = copy game.state.outing
+  for _ in 0..10 {
+    game.press("\x1b")
+    game.wait(1)
+  }
+
+  expect not game.session.has_quit() and game.screen().contains("Paused")
+  game.press("\r")
+  expect game.state.phase == :playing and game.state.outing.ticks_left == before.ticks_left
+  expect game.state.outing.retriever == before.retriever and game.state.outing.loose == before.loose
+  game.wait(5)
+  expect game.state.outing.ticks_left == before.ticks_left - 5
+}
+
+test "an Esc just after the last whistle leaves the results up" {
+  var game = after_pressing(" ")
+  sit_out(edit game.state)
+  game.press("\x1b")
+  expect not game.session.has_quit() and game.screen().contains("Home time")
+}
+
+test "Esc pauses a game that's being played, and does nothing else anywhere" {
+  var game = showing(each(Phase.all), has_room: each(true, false))
+  if game.state.phase == :playing {
+    game.press("\x1b")
+    expect game.state.phase == :paused
+  }
+
+  (phase, screen) = (game.state.phase, game.screen())
+  for presses in 1..=5 {
+    game.press("\x1b".repeat(presses))
+    game.wait(1)
+    expect not game.session.has_quit() and game.state.phase == phase and game.screen() == screen
+  }
+}
+
+test "a pause doesn't count toward the time" {
+  var game = after_pressing(""), ticks = 0
+  while game.state.phase == :playing {
+    if ticks % player.reaction_ticks == 0 {
+      game.state.steer(player.choose_heading(game.state.outing))
+    }
+
+    game.state.tick()
+    ticks += 1
+    if ticks == 100 {
+      game.press("\x1b")
+      game.session.advance(1h)
+      game.wait(5)
+      game.press("\r")
+    }
+  }
+
+  expect game.state.book.records(1).time == book.time_of(ticks)
+}
+
+// ---- Trying again, and opening the book ----
+
+test "R does nothing while she runs, and after a pause it goes back to the start of the outing" {
+  var game = new_game()
+  (start, briefing) = (copy game.state.outing, game.screen())
+  game.press("\rd")
+  while game.state.outing.juggle == 0 { game.wait(1) }
+  game.press("rRbB")
+  expect game.state.phase == :playing and game.state.outing.retriever.is_running
+
+  game.press("\x1b")
+  expect game.screen().contains("Enter carry on   R try again   L quit")
+  game.press(each("r", "R"))
+  again = copy game.state.outing
+  expect game.screen() == briefing and again.park.obstacles == start.park.obstacles
+  expect again.retriever == start.retriever and again.mouth.held.is_empty()
+  expect again.loose == start.loose and again.ticks_left == 75 * 40
+  expect again.rivals.map(rival => rival.spot) == start.rivals.map(rival => rival.spot)
+  expect game.state.book == Book.empty() and Fs.files.is_empty()
+}
+
+test "R works on the Paused card and the results, and nowhere else" {
+  (phase, has_room) = (each(Phase.all), each(true, false))
+  var game = showing(phase, has_room)
+  before = game.screen()
+  is_offered = has_room and phase is :paused | :results
+  expect before.contains("   R try ") == is_offered
+
+  phase_before = game.state.phase
+  game.press(each("r", "R"))
+  if is_offered {
+    expect game.state.phase == :briefing and game.screen().contains("Whistle 75s")
+  } else {
+    expect game.state.phase == phase_before and game.screen() == before
+  }
+}
+
+test "B opens the book from a briefing, and does nothing anywhere else" {
+  (phase, has_room) = (each(Phase.all), each(true, false))
+  var game = showing(phase, has_room)
+  (before, phase_before) = (game.screen(), game.state.phase)
+  is_offered = has_room and phase == :briefing
+  expect before.contains("   B record book") == is_offered
+
+  game.press(each("b", "B"))
+  if is_offered {
+    expect game.screen().contains("Record book")
+  } else {
+    expect game.state.phase == phase_before and game.screen() == before
+  }
+}
+
+// ---- Quitting ----
+
+test "L does nothing while she plays, and quits from a window that's too small" {
+  var game = after_pressing("dl")
+  game.wait(10)
+  dog = game.state.outing.retriever
+  expect not game.session.has_quit() and dog.is_running and dog.spot.x == 7 and dog.heading == :east
+  game.session.resize(each((70, 20), (79, 24)))
+  game.wait(1)
+  game.press("\x1b")
+  expect not game.session.has_quit() and game.screen().contains("The park needs 80 columns")
+  game.press("L")
+  expect game.session.has_quit()
+}
+
+test "every card and the notice name L as the way to quit" {
+  phase = each(Phase.briefing, Phase.picking, Phase.paused, Phase.results)
+  var roomy = showing(phase, has_room: true), cramped = showing(phase, has_room: false)
+  expect roomy.screen().contains("L quit") and roomy.screen().count("quit") == 1
+  expect cramped.screen().words().list().join(" ").ends_with("or press L to quit.")
+}
+
+test "of all the keys, only L quits, and only from a card or the notice" {
+  (phase, has_room) = (each(Phase.all), each(true, false))
+  start = showing(phase, has_room).state
+  keys: List<Key> = [:escape, :enter, :tab, :backspace, :insert, :delete, :function(1)]
+    + [:up, :down, :left, :right, :home, :end, :page_up, :page_down]
+    + List.filled_by(95, at => Key.char(Char(u8(32 + at))))
+  for key in keys {
+    var game = Game {
+      state: start,
+      session: ui.Session.new(if has_room { (80, 24) } else { (70, 20) }),
+    }
+
+    for _ in 0..3 { game.session.send_event(:key(key, :plain)) }
+    game.wait(1)
+    expect game.session.has_quit()
+      == (key is :char('l') | :char('L') and (phase != :playing or not has_room))
+  }
+}
+
+// ---- The window's size ----
 
 test "the game is centered in a large window, and is no wider than the park" {
   (size, top, bottom, left, right) = each(((300, 50), 13, 36, 48, 251), ((204, 24), 0, 23, 0, 203))
@@ -383,4 +288,24 @@ test "the game is centered in a large window, and is no wider than the park" {
   expect lines.find_last_where(line => not line.is_blank()) == bottom
   map = lines[top + 1].char_list()
   expect map.find('·') == left and map.find_last_where(cell => cell != ' ') == right
+}
+
+test "a window that's too small pauses the outing" {
+  var game = after_pressing("d")
+  game.session.resize(each((79, 24), (80, 23), (1, 1), (0, 0)))
+  game.wait(5)
+  game.session.resize((300, 90))
+  expect game.screen().contains("Paused")
+}
+
+test "any keys, in any window, leave the game showing or asking for room" (
+  steps: [(Heading?, u8, u8); 6],
+) {
+  var game = new_game()
+  for (heading, columns, rows) in steps {
+    game.session.resize((columns, rows / 2))
+    game.press("\r" + if heading is some(way) { player.key_for(way) } else { " " })
+    game.wait(2)
+    expect game.screen().contains("Whistle") == (columns >= 80 and rows / 2 >= 24)
+  }
 }
