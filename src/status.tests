@@ -1,4 +1,5 @@
 import system { FakeDisk, FakeLog }
+import ./ball { Loose }
 import ./helpers/apps { sit_until }
 import ./helpers/books { environment }
 import ./helpers/games { after_pressing, new_game }
@@ -71,6 +72,20 @@ test "the commentary follows a first run east, from the first ball to a juggle o
   expect game.commentary() == "Pop! Grab another while a ball is still rolling."
   while 1 <= game.state.outing.juggle < 5 { game.wait(1) }
   expect game.state.outing.juggle == 5 and game.commentary() == "She's juggling!"
+}
+
+test "the commentary grows with the juggle" {
+  (juggle, words) = each(
+    (4, "Pop! Grab another while a ball is still rolling."),
+    (14, "She's juggling!"),
+    (15, "People are stopping to watch."),
+    (29, "People are stopping to watch."),
+    (30, "The best dog in the whole park."),
+  )
+  her = Spot { x: 50, y: 18 }
+  current =
+    staged(her, [Loose.popped(:football, her, :east)], held: [:tennis, :sponge], juggle: juggle)
+  expect commentary(current) == words
 }
 
 test "the commentary says why she won't let go, and who has a ball" {
