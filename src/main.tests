@@ -18,59 +18,14 @@ with Env = environment(),
   Stdout, Console = FakeStdout.new(),
   Terminal = FakeTerminal.new()
 
-test "L quits a paused game, and the terminal is put back" {
-  // If the L were lost, the program would rightly keep running.
-  run_as_written()
-  Stdin.after(1s, "\rd")
-  Stdin.after(4s, "\x1b")
-  Stdin.after(5s, "l")
-  expect main() == 0 and Terminal.mode is :normal
-  expect Stdout.out.contains("Juggle 1")
-}
-
-test "the results outlast an Esc, and L then quits" {
-  run_as_written()
-  set_time_limit(120s)  // It draws every frame of a whole outing.
-  start = Clock.monotonic()
-  Stdin.after(1s, "\r")
-  Stdin.after(77s, "\x1b")
-  Stdin.after(80s, "l")
-  expect main() == 0 and Terminal.mode is :normal
-  expect Clock.monotonic() - start >= 80s and Stdout.out.contains("Home time")
-}
-
-test "Ctrl-C works at any time, however many Escs came first" {
-  run_as_written()
-  Terminal.columns = each(80, 70)
-  Stdin.after(1s, each("", "\rd") + "\x1b".repeat(each(0, 1, 2, 10)))
-  Stdin.after(2s, "\x03")
-  expect main() == 130
-}
-
-test "Ctrl-C isn't a success" {
-  run_as_written()
-  Stdin.after(1s, "\x03")
-  expect main() == 130
-}
-
-test "the terminal is put back after SIGTERM" {
-  run_as_written()  // If the signal were lost, the program would rightly keep running.
-  Signals.after(1s, :term)
-  _ = main()
-  expect Terminal.mode is :normal and Signals.exit_signal == :term
-}
-
-test "it says so if there's no terminal" {
-  Terminal.attached = false
-  expect main() == 1 and Log.lines.any(line => line.contains("can't use the terminal"))
-}
-
 // The program leaves its own screen as it ends, so this is what it showed just before.
 fn last_frame() -> tui.Frame {
   var screen = tui.Pane.new(Terminal.columns, Terminal.rows, 0)
   _ = screen.push(Stdout.out.cut_bytes("\x1b[?1049l").0)
   screen.frame(0)
 }
+
+// ---- The command line ----
 
 // Returns the first park as it's drawn. Each `luck` gives the machine different random numbers.
 fn first_park(take arguments: List<Text>, luck: u64) -> Text {
@@ -116,22 +71,13 @@ test "a bad seed or an unknown option is refused, before the book is read" {
   expect main() == 2 and Stdout.out.is_empty()
 }
 
-test "a file that isn't a book is named and left as it is, and the game doesn't start" {
-  expect book_file.save(open_to(3)).has_succeeded
-  whole = copy Fs.files[path]
-  contents = each(copy "woof".bytes, [], copy whole[..whole.size / 2])
-  Fs.write_file(path, contents)
-  expect main() == 1 and Log.lines.any(line => line.contains(path))
-  expect Fs.files[path] == contents and Stdout.out.is_empty()
-}
+// ---- The book, as the game starts ----
 
-test "a book with a record that can't be is named and left as it is, and the game doesn't start" {
+test "looking at an empty book and quitting makes no file" {
   run_as_written()
-  contents = each(books.impossible_files())
-  Fs.write_file(path, contents)
-  Stdin.after(1s, "l")
-  expect main() == 1 and Log.lines.any(line => line.contains(path))
-  expect Fs.files[path] == contents.bytes and Stdout.out.is_empty()
+  Stdin.after(1s, "b\x1b[B")
+  Stdin.after(2s, "l")
+  expect main() == 0 and Stdout.out.contains("locked") and Fs.files.is_empty()
 }
 
 test "a book with records at their limits opens at level 6" {
@@ -161,11 +107,29 @@ test "a book of 65,536 bytes opens, and one of 65,537 is named and left as it is
   expect Fs.files[path] == contents.bytes
 }
 
-test "looking at an empty book and quitting makes no file" {
+test "a file that isn't a book is named and left as it is, and the game doesn't start" {
+  expect book_file.save(open_to(3)).has_succeeded
+  whole = copy Fs.files[path]
+  contents = each(copy "woof".bytes, [], copy whole[..whole.size / 2])
+  Fs.write_file(path, contents)
+  expect main() == 1 and Log.lines.any(line => line.contains(path))
+  expect Fs.files[path] == contents and Stdout.out.is_empty()
+}
+
+test "a book with a record that can't be is named and left as it is, and the game doesn't start" {
   run_as_written()
-  Stdin.after(1s, "b\x1b[B")
-  Stdin.after(2s, "l")
-  expect main() == 0 and Stdout.out.contains("locked") and Fs.files.is_empty()
+  contents = each(books.impossible_files())
+  Fs.write_file(path, contents)
+  Stdin.after(1s, "l")
+  expect main() == 1 and Log.lines.any(line => line.contains(path))
+  expect Fs.files[path] == contents.bytes and Stdout.out.is_empty()
+}
+
+// ---- The terminal ----
+
+test "it says so if there's no terminal" {
+  Terminal.attached = false
+  expect main() == 1 and Log.lines.any(line => line.contains("can't use the terminal"))
 }
 
 // She sits just after her first pop. Returns the columns ahead of her that aren't the lawn's color.
@@ -186,6 +150,46 @@ test "in 16 colors, the dots and a streak show where they do in 256" {
   (streak, ball, dots) = ([33, 34], [35, 36], [37, 40])
   expect marks_ahead(each("xterm-256color", "xterm", "linux", "screen")) == streak[..] + ball + dots
 }
+
+// ---- Quitting ----
+
+test "L quits a paused game, and the terminal is put back" {
+  // If the L were lost, the program would rightly keep running.
+  run_as_written()
+  Stdin.after(1s, "\rd")
+  Stdin.after(4s, "\x1b")
+  Stdin.after(5s, "l")
+  expect main() == 0 and Terminal.mode is :normal
+  expect Stdout.out.contains("Juggle 1")
+}
+
+test "the results outlast an Esc, and L then quits" {
+  run_as_written()
+  set_time_limit(120s)  // It draws every frame of a whole outing.
+  start = Clock.monotonic()
+  Stdin.after(1s, "\r")
+  Stdin.after(77s, "\x1b")
+  Stdin.after(80s, "l")
+  expect main() == 0 and Terminal.mode is :normal
+  expect Clock.monotonic() - start >= 80s and Stdout.out.contains("Home time")
+}
+
+test "Ctrl-C works at any time, however many Escs came first" {
+  run_as_written()
+  Terminal.columns = each(80, 70)
+  Stdin.after(1s, each("", "\rd") + "\x1b".repeat(each(0, 1, 2, 10)))
+  Stdin.after(2s, "\x03")
+  expect main() == 130
+}
+
+test "the terminal is put back after SIGTERM" {
+  run_as_written()  // If the signal were lost, the program would rightly keep running.
+  Signals.after(1s, :term)
+  _ = main()
+  expect Terminal.mode is :normal and Signals.exit_signal == :term
+}
+
+// ---- Saving, as the game ends ----
 
 type WayOut = leave | ctrl_c | sigterm | sighup
 
