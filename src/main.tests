@@ -7,7 +7,7 @@ import unix { FakeTerminal }
 import extra/tui
 import ./helpers/apps { end_with, go_out, skip_to }
 import ./helpers/books { at_level_1, environment, open_to, path, scores }
-import ./scene
+import ./helpers/frames { pixels }
 
 with Env = environment(),
   Fs, Disk, FileInfo, FileControl = FakeDisk.new(),
@@ -141,7 +141,7 @@ fn marks_ahead(term: Str) -> List<Int> {
   expect main() == 130
 
   // She's on row 24 of half cells, and there's only lawn on row 32.
-  shown = scene.pixels(last_frame())
+  shown = pixels(last_frame())
   List.filled_by(18, at => 32 + at).filter(column => shown[(column, 24)] != shown[(column, 32)])
 }
 

@@ -1,4 +1,5 @@
 import colors { ColorSupport }
+import ./helpers/frames { pixels }
 import ./helpers/outings { heap, lying, staged, wait }
 import ./park { Obstacle, Shape }
 import ./rival { Breed }
@@ -30,29 +31,6 @@ test "her aim is dotted out once her mouth is full" {
   expect not lines_of(current)[10].contains("▀  ▀  ▀")
   current.tick()
   expect lines_of(current)[10].contains("▀  ▀  ▀")
-}
-
-// Returns the color of each pixel, by its column and by its row of half cells.
-pub fn pixels(frame: Frame) -> Map<(Int, Int), Color> {
-  var found = Map<(Int, Int), Color>()
-  for row, runs in frame.runs() {
-    var column = 0
-    for run in runs {
-      for glyph in run.text.chars {
-        for half, is_inked in [glyph is '▀' | '█', glyph is '▄' | '█'] {
-          found[(column, 2 * row + half)] = if is_inked {
-            run.style.color
-          } else {
-            run.style.background
-          }
-        }
-
-        column += 1
-      }
-    }
-  }
-
-  found
 }
 
 // Returns the color of each spot, on a terminal that's wide enough for the whole park.
