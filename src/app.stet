@@ -4,7 +4,7 @@ import ./book { Beaten, Book, Scores }
 import ./book_file
 import ./ground { Heading }
 import ./level { Draw, Level, balls_to_pass }
-import ./outing { Outing, Score }
+import ./outing { Outing, Tally }
 
 pub type Phase = briefing | picking | playing | paused | results
 
@@ -48,7 +48,7 @@ pub type App {
 
 pub fn App.new(seed: u64, book: Book = Book.empty()) -> App {
   claim result.phase == :briefing and result.level == book.highest_open() and result.is_saved
-  claim result.book == book and result.outing.score() == Score {} and result.is_at_start()
+  claim result.book == book and result.outing.tally() == Tally {} and result.is_at_start()
 
   var rng = random.new(seed)
   draw = Draw.random(edit rng)
@@ -146,20 +146,20 @@ pub fn App.retry_save(edit self) {
 
 // What the outing has scored. Its time goes by its own clock, which stops in a pause.
 pub fn App.scored(self) -> Scores {
-  claim result.balls_home == @outing.home.size
-  claim result.longest_juggle == @outing.score().longest_juggle
+  claim result.balls_home == @outing.brought_home.size
+  claim result.longest_juggle == @outing.tally().longest_juggle
   claim result.time
-    == if @outing.home.size == @outing.collection.size {
+    == if @outing.brought_home.size == @outing.collection.size {
       some(book.time_of(level.ticks(@level) - @outing.ticks_left))
     } else {
       none
     }
 
-  score = @outing.score()
+  tally = @outing.tally()
   time = book.time_of(level.ticks(@level) - @outing.ticks_left)
   Scores {
-    balls_home: score.balls_home,
-    longest_juggle: score.longest_juggle,
+    balls_home: tally.balls_home,
+    longest_juggle: tally.longest_juggle,
     time: if @outing.is_every_ball_home() { time } else { none },
   }
 }
@@ -172,15 +172,15 @@ pub fn App.pause(edit self) {
 }
 
 pub fn App.has_passed(self) -> Bool {
-  claim result == (@outing.home.size >= 3)
+  claim result == (@outing.brought_home.size >= 3)
 
-  @outing.score().balls_home >= balls_to_pass
+  @outing.tally().balls_home >= balls_to_pass
 }
 
 // Starts or resumes the outing, or sets up the one that was picked, or the next if it's over.
 pub fn App.proceed(edit self) {
   claim if old @phase is :picking | :results {
-    @is_at_start() and @outing.score() == Score {}
+    @is_at_start() and @outing.tally() == Tally {}
   } else {
     identical(self, App { ..old self, phase: :playing })
   }
@@ -192,7 +192,7 @@ pub fn App.proceed(edit self) {
 
   // She goes up one level for bringing three or more balls home.
   claim if old @phase == :results {
-    @level == if (old @outing).home.size >= 3 { min(old @level + 1, 6) } else { old @level }
+    @level == if (old @outing).brought_home.size >= 3 { min(old @level + 1, 6) } else { old @level }
   }
 
   match @phase {

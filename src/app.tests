@@ -27,7 +27,7 @@ test "three balls home opens the next level, and fewer repeats it in a new park"
   record = app.scored()
   expect app.phase == :results and record.balls_home == 3
   app.proceed()
-  expect app.phase == :briefing and app.level == 2 and app.outing.score() == Score {}
+  expect app.phase == :briefing and app.level == 2 and app.outing.tally() == Tally {}
 
   failed_in = copy app.outing.park.obstacles
   app.proceed()
@@ -110,13 +110,13 @@ fn App.wander(edit self, ticks: Int) -> List<Spot> {
 test "on another try, the same keys at the same ticks give the same result" {
   var app = App.new(each(1, 2, 3))
   first = app.wander(3000)
-  score = app.outing.score()
+  score = app.outing.tally()
   expect app.phase == :results
   app.try_again()
   _ = app.wander(900)
   app.pause()
   app.try_again()
-  expect app.wander(3000) == first and app.outing.score() == score
+  expect app.wander(3000) == first and app.outing.tally() == score
 }
 
 test "trying again after a pass keeps the level, and uses up no park" {

@@ -17,7 +17,7 @@ test "a bark makes a thief let go and rest, and its ball lands six spots east" {
   expect outing.rivals[0].activity == :resting(6 * 40)
   expect outing.rivals[0].spot == Spot { x: 60, y: 18 }
   expect outing.retriever == before.retriever and outing.mouth.held == [:tennis, :sponge]
-  expect outing.ticks_left == before.ticks_left and outing.score() == Score {}
+  expect outing.ticks_left == before.ticks_left and outing.tally() == Tally {}
 }
 
 test "a bark carries exactly 20 spots, and leaves alone a rival that has no ball" {
@@ -134,8 +134,8 @@ test "a barked ball is home at the next tick if it lands on the blanket, and not
   on_hem.tick()
   short.bark()
   short.tick()
-  expect on_hem.home == [:football] and on_hem.loose.is_empty()
-  expect short.home.is_empty() and short.loose == [lying(:football, 182, 18)]
+  expect on_hem.brought_home == [:football] and on_hem.loose.is_empty()
+  expect short.brought_home.is_empty() and short.loose == [lying(:football, 182, 18)]
 }
 
 test "no dog gets a ball that's barked onto the blanket, even on the last tick" {
@@ -147,5 +147,5 @@ test "no dog gets a ball that's barked onto the blanket, even on the last tick" 
   outing.steer(:east)
   outing.bark()
   outing.tick()
-  expect outing.home == [:football] and outing.mouth.held == [:tennis, :sponge]
+  expect outing.brought_home == [:football] and outing.mouth.held == [:tennis, :sponge]
 }

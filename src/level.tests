@@ -40,7 +40,7 @@ test "holding one key doesn't bring three balls home" {
     current.tick()
   }
 
-  expect current.score().balls_home < 3
+  expect current.tally().balls_home < 3
 }
 
 // The player's sensible moves keep the balls in play, and the slips send them everywhere.
@@ -92,7 +92,7 @@ fn expect_bark(before: Outing, after: Outing, barks_so_far: Int) -> Bool {
 
   expect after.loose == loose and after.retriever == before.retriever
   expect after.mouth.held == before.mouth.held and after.juggle == before.juggle
-  expect after.ticks_left == before.ticks_left and after.score() == before.score()
+  expect after.ticks_left == before.ticks_left and after.tally() == before.tally()
   loose.size > before.loose.size
 }
 

@@ -25,7 +25,8 @@ pub data Setup {
   seed: u64 = 0,
 }
 
-pub data Score { longest_juggle: Size = 0, balls_home: Size = 0 }
+// What the scoreboard shows. The book keeps these two and a time, as `Scores`.
+pub data Tally { longest_juggle: Size = 0, balls_home: Size = 0 }
 
 pub type Outing {
   pub readonly park: Park,
@@ -34,7 +35,7 @@ pub type Outing {
   pub readonly mouth: Mouth,
   pub readonly loose: List<Loose>,
   pub readonly rivals: List<Rival>,
-  pub readonly home: List<Ball> = [],
+  pub readonly brought_home: List<Ball> = [],
   pub readonly ticks_left: Size,
   pub readonly juggle: Size = 0,  // The pops since there was last no ball rolling.
   pub readonly barks_left: Size = barks_per_outing,
@@ -53,14 +54,14 @@ pub type Outing {
       == @mouth.held.count(ball => ball == kind)
         + @loose.count(loose => loose.ball == kind)
         + @rivals.count(rival => rival.ball() == kind)
-        + @home.count(ball => ball == kind)
+        + @brought_home.count(ball => ball == kind)
   }
   // The score never goes down, a ball that's home stays there, and nothing counts after the end.
   claim every pub method {
-    (old @home).is_prefix_of(@home)
+    (old @brought_home).is_prefix_of(@brought_home)
       and @longest_juggle >= old @longest_juggle
       and @ticks_left <= old @ticks_left
-      and (not (old self).is_over() or @score() == (old self).score())
+      and (not (old self).is_over() or @tally() == (old self).tally())
   }
   // She lets go of a ball only to make room for a third, or as the outing ends. The oldest goes
   // first.
@@ -171,7 +172,7 @@ pub fn Outing.balls_out(self) -> List<(Ball, Spot)> {
     + @rivals.filter_map(rival => rival.ball().map(ball => (ball, rival.spot)))
 }
 
-pub fn Outing.is_every_ball_home(self) -> Bool { @home.size == @collection.size }
+pub fn Outing.is_every_ball_home(self) -> Bool { @brought_home.size == @collection.size }
 
 pub fn Outing.is_over(self) -> Bool {
   // It ends early just when there's no ball on the grass or in any dog's mouth.
@@ -181,10 +182,10 @@ pub fn Outing.is_over(self) -> Bool {
   @ticks_left == 0 or @is_every_ball_home()
 }
 
-pub fn Outing.score(self) -> Score {
-  claim result.longest_juggle == @longest_juggle and result.balls_home == @home.size
+pub fn Outing.tally(self) -> Tally {
+  claim result.longest_juggle == @longest_juggle and result.balls_home == @brought_home.size
 
-  Score { longest_juggle: @longest_juggle, balls_home: @home.size }
+  Tally { longest_juggle: @longest_juggle, balls_home: @brought_home.size }
 }
 
 pub fn Outing.tick(edit self) {
@@ -193,8 +194,8 @@ pub fn Outing.tick(edit self) {
   claim if not (old self).is_over() { @ticks_left == old @ticks_left - 1 }
 
   // The score never goes down.
-  claim @score().balls_home >= (old self).score().balls_home
-  claim @score().longest_juggle >= (old self).score().longest_juggle
+  claim @tally().balls_home >= (old self).tally().balls_home
+  claim @tally().longest_juggle >= (old self).tally().longest_juggle
 
   // She and the loose balls each move on by one tick, the owner takes those on the blanket, and
   // then comes the grab that's due.
@@ -219,12 +220,14 @@ pub fn Outing.tick(edit self) {
   }
 
   // Every ball that rolls onto the blanket gets home, whatever the dogs are doing.
-  claim if is_on { (old @home + on_blanket(rolled)).is_prefix_of(@home) }
+  claim if is_on {
+    (old @brought_home + on_blanket(rolled)).is_prefix_of(@brought_home)
+  }
 
   // A ball gets home only by touching the blanket, or by being handed over.
   claim if is_on {
-    @home
-      == old @home
+    @brought_home
+      == old @brought_home
         + on_blanket(rolled)
         + on_blanket(due.loose_after())
         + if @is_time_to_let_go() { due.mouthful() } else { [] }
@@ -253,7 +256,9 @@ pub fn Outing.tick(edit self) {
   proof counts_add_up(self)
 
   // She won't let go while a ball is still out, until the last whistle makes her.
-  if @home.size + @mouth.held.size == @collection.size or @ticks_left == 0 { @hand_over_mouthful() }
+  if @brought_home.size + @mouth.held.size == @collection.size or @ticks_left == 0 {
+    @hand_over_mouthful()
+  }
 }
 
 fn Outing.roll_balls(edit self) {
@@ -287,6 +292,7 @@ fn Outing.move_rivals(edit self) {
   }
 }
 
+// The whole of a tick's grab: she gets a ball if she can, and a pop adds to the juggle.
 fn Outing.grab_ball_in_reach(edit self) {
   spec due = (old self).grab_now()
   claim @mouth.held == due.mouthful() and @loose == due.loose_after()
@@ -294,15 +300,15 @@ fn Outing.grab_ball_in_reach(edit self) {
   claim @juggle == old @juggle + due.popped().size
   claim @longest_juggle == max(old @longest_juggle, @juggle)
 
-  ball = take_ball_in_reach(@retriever, edit @loose, edit @rivals) else return
-  if grab(ball, @retriever, edit @mouth, edit @loose) {
+  ball = pick_up_or_snatch(@retriever, edit @loose, edit @rivals) else return
+  if put_in_mouth(ball, @retriever, edit @mouth, edit @loose) {
     @juggle += 1
     @longest_juggle = max(@longest_juggle, @juggle)
   }
 }
 
-// Takes one ball off the ground, or else from a rival.
-fn take_ball_in_reach(
+// A grab's first half: takes one ball in reach off the ground, or else from a rival.
+fn pick_up_or_snatch(
   retriever: Retriever,
   edit loose: List<Loose>,
   edit rivals: List<Rival>,
@@ -324,8 +330,13 @@ fn take_ball_in_reach(
   rivals[thief].surrender()
 }
 
-// Returns true if a ball was popped.
-fn grab(ball: Ball, retriever: Retriever, edit mouth: Mouth, edit loose: List<Loose>) -> Bool {
+// A grab's second half. Returns true if that popped a ball.
+fn put_in_mouth(
+  ball: Ball,
+  retriever: Retriever,
+  edit mouth: Mouth,
+  edit loose: List<Loose>,
+) -> Bool {
   // A third ball always shoots the oldest out from where she is, the way she's running.
   claim loose
     == if old mouth.held is [oldest, _] {
@@ -342,16 +353,19 @@ fn grab(ball: Ball, retriever: Retriever, edit mouth: Mouth, edit loose: List<Lo
 // The owner catches every ball that touches the blanket.
 fn Outing.gather_on_blanket(edit self) {
   claim not @loose.any(loose => is_on_blanket(loose.spot))
-  claim @loose == off_blanket(old @loose) and @home == old @home + on_blanket(old @loose)
+  claim @loose == off_blanket(old @loose)
+    and @brought_home == old @brought_home + on_blanket(old @loose)
 
   for at, loose in @loose {
-    invariant @home == old @home + on_blanket(@loose[..at])
+    invariant @brought_home == old @brought_home + on_blanket(@loose[..at])
     invariant every kind: Ball {
-      @home.count(ball => ball == kind) + off_blanket(@loose[..at]).count(ball => ball.ball == kind)
-        == (old @home).count(ball => ball == kind) + @loose[..at].count(ball => ball.ball == kind)
+      @brought_home.count(ball => ball == kind)
+          + off_blanket(@loose[..at]).count(ball => ball.ball == kind)
+        == (old @brought_home).count(ball => ball == kind)
+          + @loose[..at].count(ball => ball.ball == kind)
     }
 
-    if is_on_blanket(loose.spot) { @home.push(loose.ball) }
+    if is_on_blanket(loose.spot) { @brought_home.push(loose.ball) }
   }
 
   @loose.retain(loose => not is_on_blanket(loose.spot))
@@ -359,11 +373,11 @@ fn Outing.gather_on_blanket(edit self) {
 
 fn Outing.hand_over_mouthful(edit self) {
   claim if is_on_blanket(@retriever.spot) {
-    @mouth.held.is_empty() and @home == old @home + old @mouth.held
+    @mouth.held.is_empty() and @brought_home == old @brought_home + old @mouth.held
   } else {
-    @mouth.held == old @mouth.held and @home == old @home
+    @mouth.held == old @mouth.held and @brought_home == old @brought_home
   }
 
   if not is_on_blanket(@retriever.spot) { return }
-  while @mouth.release() is some(ball) { @home.push(ball) }
+  while @mouth.release() is some(ball) { @brought_home.push(ball) }
 }

@@ -7,7 +7,7 @@ import ./park { Obstacle }
 pub fn rearrange(edit outing: Outing, held: [Ball], loose: [Loose], rivals: [Rival]) {
   (outing.mouth, outing.loose, outing.rivals) = (Mouth.new(), copy loose, copy rivals)
   for ball in held { _ = outing.mouth.grab(ball) }
-  expect outing.collection.size == held.size + outing.balls_out().size + outing.home.size
+  expect outing.collection.size == held.size + outing.balls_out().size + outing.brought_home.size
 }
 
 // For helpers/ too. The juggle is still going if a ball is rolling.
@@ -139,7 +139,7 @@ test "each pop adds to the juggle, which breaks when the last ball stops" {
   expect outing.juggle == 0
   outing.steer(:east)
   wait(edit outing, 45)
-  expect outing.juggle == 1 and outing.score().longest_juggle == 2
+  expect outing.juggle == 1 and outing.tally().longest_juggle == 2
 }
 
 test "a ball that's lying still doesn't break the juggle while another rolls" {
@@ -171,14 +171,14 @@ test "a ball that rolls onto the blanket is home, even as it comes within her re
   while not is_on_blanket(outing.loose[0].after_roll(outing.park).spot) { outing.tick() }
   outing.steer(:west)
   outing.tick()
-  expect outing.home == [:football] and outing.mouth.held == [:tennis, :sponge]
+  expect outing.brought_home == [:football] and outing.mouth.held == [:tennis, :sponge]
 }
 
 test "she keeps her mouthful while a ball is left behind" {
   var outing = running_from(170, [(:tennis, 175), (:sponge, 178), (:football, 15)])
   wait(edit outing, 200)
   expect is_on_blanket(outing.retriever.spot)
-  expect outing.home.is_empty() and outing.mouth.held == [:tennis, :sponge]
+  expect outing.brought_home.is_empty() and outing.mouth.held == [:tennis, :sponge]
 }
 
 test "she keeps her mouthful while a rival has the last ball, until the last whistle" {
@@ -193,9 +193,9 @@ test "she keeps her mouthful while a rival has the last ball, until the last whi
   wait(edit outing, 19)
   expect is_on_blanket(outing.retriever.spot)
   expect outing.loose.is_empty() and outing.rivals[0].ball() == :football
-  expect outing.home.is_empty() and outing.mouth.held == [:tennis, :sponge]
+  expect outing.brought_home.is_empty() and outing.mouth.held == [:tennis, :sponge]
   outing.tick()
-  expect outing.home == [:tennis, :sponge] and outing.mouth.held.is_empty()
+  expect outing.brought_home == [:tennis, :sponge] and outing.mouth.held.is_empty()
 }
 
 // ---- The last whistle ----
@@ -204,14 +204,14 @@ test "her mouthful counts at the last whistle only if she's on the blanket" {
   (ticks, balls_home) = each((39, 0), (40, 2))
   var outing = running_from(170, [(:tennis, 175), (:sponge, 178), (:football, 15)], ticks)
   wait(edit outing, 200)
-  expect outing.is_over() and outing.score() == Score { balls_home }
+  expect outing.is_over() and outing.tally() == Tally { balls_home }
 }
 
 test "a ball that's still rolling home at the last whistle doesn't count" {
   (ticks, balls_home) = each((10, 0), (25, 1))
   var outing = running_from(170, [(:tennis, 170), (:sponge, 170), (:football, 170)], ticks)
   wait(edit outing, 200)
-  expect outing.score() == Score { longest_juggle: 1, balls_home }
+  expect outing.tally() == Tally { longest_juggle: 1, balls_home }
 }
 
 // ---- Several rivals at once ----

@@ -36,14 +36,14 @@ pub fn scoreboard(outing: Outing) {
     mouth.push(Run { text: "empty", style: Style { dim: true } })
   }
 
-  (score, seconds) = (outing.score(), seconds_left(outing))
+  (tally, seconds) = (outing.tally(), seconds_left(outing))
   ui.row(gap: 2, () => {
     ui.styled_text(mouth, wraps: false, width: :fill)
-    ui.label("Juggle {outing.juggle} (best {score.longest_juggle})", Style {
+    ui.label("Juggle {outing.juggle} (best {tally.longest_juggle})", Style {
       bold: outing.juggle > 0,
     })
 
-    ui.label("Home {score.balls_home}/{outing.collection.size}")
+    ui.label("Home {tally.balls_home}/{outing.collection.size}")
     ui.label("Whistle {seconds}s", Style { reverse: seconds <= second_whistle })
   })
 }

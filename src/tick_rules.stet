@@ -172,11 +172,12 @@ proof fn counts_add_up(outing: Outing) {
     == outing.mouth.held.size
       + outing.loose.size
       + outing.rivals.count(rival => rival.ball() is not none)
-      + outing.home.size
+      + outing.brought_home.size
 
   prove outing.collection.size
     == Ball.all.sum(kind => outing.collection.count(ball => ball == kind))
-  prove outing.home.size == Ball.all.sum(kind => outing.home.count(ball => ball == kind))
+  prove outing.brought_home.size
+    == Ball.all.sum(kind => outing.brought_home.count(ball => ball == kind))
   prove outing.mouth.held.size
     == Ball.all.sum(kind => outing.mouth.held.count(ball => ball == kind))
   prove outing.loose.size == Ball.all.sum(kind => outing.loose.count(loose => loose.ball == kind))
