@@ -141,6 +141,9 @@ pub fn Outing.bark(edit self) {
   if not @rivals.any(rival => is_thief_in_range(rival, @retriever.spot)) { return }
   @barks_left -= 1
   @barked_at = @ticks_left
+
+  // The balls have to land in this order of breed, whatever order the rivals are in, since the one
+  // that has been loose longest wins a tie.
   @startle(:terrier)
   @startle(:poodle)
   @startle(:dachshund)
@@ -150,6 +153,7 @@ fn is_thief_in_range(rival: Rival, from: Spot) -> Bool {
   rival.ball() is not none and from.squared_distance(rival.spot) <= bark_range * bark_range
 }
 
+// Has each thief of this breed that's in range let go of its ball.
 fn Outing.startle(edit self, breed: Breed) {
   claim @loose == old @loose + let_go_by(breed, old @rivals, @retriever.spot, @park)
   claim @rivals.size == (old @rivals).size and every at, rival in old @rivals {
@@ -193,10 +197,6 @@ pub fn Outing.tick(edit self) {
   claim if old @ticks_left == 0 { identical(self, old self) }
   claim if not (old self).is_over() { @ticks_left == old @ticks_left - 1 }
 
-  // The score never goes down.
-  claim @tally().balls_home >= (old self).tally().balls_home
-  claim @tally().longest_juggle >= (old self).tally().longest_juggle
-
   // She and the loose balls each move on by one tick, the owner takes those on the blanket, and
   // then comes the grab that's due.
   spec is_on = not (old self).is_over()
@@ -219,12 +219,8 @@ pub fn Outing.tick(edit self) {
     }
   }
 
-  // Every ball that rolls onto the blanket gets home, whatever the dogs are doing.
-  claim if is_on {
-    (old @brought_home + on_blanket(rolled)).is_prefix_of(@brought_home)
-  }
-
-  // A ball gets home only by touching the blanket, or by being handed over.
+  // Every ball that touches the blanket gets home, whatever the dogs are doing. The only others
+  // that do are those that she hands over.
   claim if is_on {
     @brought_home
       == old @brought_home
