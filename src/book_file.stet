@@ -20,26 +20,33 @@ pub NotABook is Shown {
 // `found` is what the file held beforehand, or an empty book if that isn't known.
 pub data Save { found: Book, has_succeeded: Bool }
 
-fn folder() -> Path? {
-  settings.path("XDG_STATE_HOME/room-for-two-balls")
-    else settings.path("HOME/.local/state/room-for-two-balls")
+data Location { folder: Path, file: Path }
+
+// Returns none if neither variable is set.
+fn locate() -> Location? {
+  folder = try (settings.path("XDG_STATE_HOME/room-for-two-balls")
+    else settings.path("HOME/.local/state/room-for-two-balls"))
+  Location { folder, file: "{folder}/book" }
+}
+
+// Only a plain file may be read, since reading a named pipe would hang the game.
+type Entry = missing | plain_file | something_else
+
+fn entry_at(path: Path) -> Entry {
+  stat = io.stat(path) else return :missing
+  if stat.kind == :file { :plain_file } else { :something_else }
 }
 
 // Fails, with a message that names the file, if it's there but can't be read as a book.
 pub fn load() -> Book {
   claim never uses files except [files.read]
 
-  place = folder() else return Book.empty()
-  path: Path = "{place}/book"
-  if not exists(path) { return Book.empty() }
-  decode(io.read(path, max_bytes), path)
-}
-
-// Fails for anything but a plain file, since reading a named pipe would hang the game.
-fn exists(path: Path) -> Bool {
-  stat = io.stat(path) else return false
-  if stat.kind != :file { fail NotABook { path: path.display() } }
-  true
+  place = locate() else return Book.empty()
+  match entry_at(place.file) {
+    :missing => Book.empty()
+    :plain_file => decode(io.read(place.file, max_bytes), place.file)
+    :something_else => fail NotABook { path: place.file.display() }
+  }
 }
 
 fn decode(contents: [u8], path: Path) -> Book {
@@ -55,11 +62,15 @@ pub fn save(ours: Book) -> Save {
 
   // An outing that has ended counts, even if a signal has just told the game to stop.
   has_succeeded = as_cleanup(() => {
-    place = folder() else return false
-    path: Path = "{place}/book"
-    if not exists(path) { io.make_folders(place) }
-    io.update(path, max_bytes, max_wait, contents => {
-      (theirs, rewritten) = rewrite(contents, ours, path)
+    place = locate() else return false
+    match entry_at(place.file) {
+      :missing => io.make_folders(place.folder)
+      :plain_file => {}
+      :something_else => return false
+    }
+
+    io.update(place.file, max_bytes, max_wait, contents => {
+      (theirs, rewritten) = rewrite(contents, ours, place.file)
       found = theirs
       rewritten
     })
@@ -74,10 +85,9 @@ pub fn save(ours: Book) -> Save {
 }
 
 // Says that a save has failed, and names the file if there's a place for one.
-pub fn not_saved() -> LogLine {
-  place = (folder() catch _ { none }) else return "couldn't save the book"
-  path: Path = "{place}/book"
-  "couldn't save the book in {path.display()}"
+pub fn failed_save_message() -> LogLine {
+  place = (locate() catch _ { none }) else return "couldn't save the book"
+  "couldn't save the book in {place.file.display()}"
 }
 
 // Returns the book that's in the file, and what to put in its place.

@@ -54,7 +54,10 @@ fn play(edit app: App) -> u8 {
   }
 
   if app.is_saved { return status }
-  io.report(if status == 0 { 1 } else { status }, "room-for-two-balls: {book_file.not_saved()}")
+  io.report(
+    if status == 0 { 1 } else { status },
+    "room-for-two-balls: {book_file.failed_save_message()}",
+  )
 }
 
 fn main() -> u8 {
