@@ -119,7 +119,12 @@ pub fn App.tick(edit self) {
 
   if @phase != :playing { return }
   @outing.tick()
-  if not @outing.is_over() { return }
+  if @outing.is_over() { @record_outing() }
+}
+
+// Saves what the outing scored, takes in the file's records, and puts up the results.
+fn App.record_outing(edit self) {
+  proved require @phase == :playing and @outing.is_over()
 
   scored = @scored()
   save = book_file.save(@book.including(@level, scored))

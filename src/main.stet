@@ -40,7 +40,7 @@ fn run_on_screen(edit app: App) -> ui.Ending {
 }
 
 // Runs the game until it ends, and returns the exit status.
-fn play(edit app: App) -> u8 {
+fn run_game(edit app: App) -> u8 {
   // Records are never lost in silence, or with a status that means success.
   claim if not app.is_saved { io.report called and result != 0 }
 
@@ -64,5 +64,5 @@ fn main() -> u8 {
   options = cli.read<Options>("room-for-two-balls") catch e { return cli.report(e) }
   book = book_file.load() catch e { return io.report(1, "room-for-two-balls: {e}") }
   var app = App.new(options.seed else Random.bytes(8).load_le64(0), book)
-  play(edit app)
+  run_game(edit app)
 }

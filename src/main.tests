@@ -205,7 +205,7 @@ fn quit_by(way: WayOut, edit state: App, is_unsaved: Bool) {
     :sighup => Signals.after(200ms, :hup)
   }
 
-  expect play(edit state) == if way != :leave { 130 } else if is_unsaved { 1 } else { 0 }
+  expect run_game(edit state) == if way != :leave { 130 } else if is_unsaved { 1 } else { 0 }
   expect Signals.exit_signal == match way {
     :leave | :ctrl_c => none
     :sigterm => some(unix.SignalKind.term)

@@ -37,7 +37,7 @@ pub fn show(edit app: App) {
 
     show_outing(app.outing, min(columns, scene.columns))
     match app.phase {
-      :playing => play(edit app)
+      :playing => run_outing(edit app)
       :briefing => card(
         edit app,
         "Room for Two Balls: level {app.level}",
@@ -105,7 +105,8 @@ fn key_help(outing: Outing) -> Text {
   "Arrows or WASD run   QEZC diagonally   Space sit   F bark ({outing.barks_left} left)   Esc pause"
 }
 
-fn play(edit app: App) {
+// Runs the clock, and takes the keys that work while she's playing.
+fn run_outing(edit app: App) {
   if ui.every("tick", 1s / ticks_per_second) { app.tick() }
   if ui.is_pressed(:char(' ')) or ui.is_pressed(:char('5')) { app.sit() }
   if ui.is_pressed(:char('F')) or ui.is_pressed(:char('f')) { app.bark() }
