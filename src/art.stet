@@ -12,15 +12,14 @@ pub const grass: [Color; 2] = [:rgb(38, 118, 44), :rgb(44, 128, 46)]
 pub const gingham: [Color; 2] = [:rgb(160, 35, 40), :rgb(185, 75, 80)]
 pub const blanket_hem: Color = :rgb(235, 215, 190)
 pub const fence: Color = :rgb(160, 125, 85)
-pub const aim: Color = :rgb(140, 210, 190)
 pub const gold: Color = :rgb(205, 155, 50)
 
-// A dog's `#` pixels are the color of its coat.
+// For what's drawn only to guide the player: the dots of her aim, the streaks and the map's ground.
+pub const guide: Color = :rgb(140, 210, 190)
+
+// A `#` has no ink. It takes the color of the dog's coat, or of the ball.
 pub table ink(letter: u8) -> Color? {
   'k'  => :rgb(25, 22, 22)
-  'w'  => :rgb(255, 255, 255)
-  'y'  => :rgb(230, 255, 40)
-  'p'  => :rgb(255, 125, 205)
   'e'  => :rgb(110, 80, 30)
   'b'  => :rgb(175, 120, 65)
   'd'  => :rgb(22, 44, 30)  // Any greener, and 16 colors would make it the same as the grass.
@@ -39,19 +38,25 @@ pub table coat(breed: Breed) -> Color {
   :dachshund => :rgb(225, 95, 40)
 }
 
+pub table ball_color(ball: Ball) -> Color {
+  :tennis   => :rgb(230, 255, 40)
+  :sponge   => :rgb(255, 125, 205)
+  :football => :rgb(255, 255, 255)
+}
+
 // How a ball appears in a line of text.
-pub table symbol(ball: Ball) -> (Str, Color) {
-  :tennis   => ("●", :rgb(230, 255, 40))
-  :sponge   => ("✚", :rgb(255, 125, 205))
-  :football => ("◆", :rgb(255, 255, 255))
+pub table symbol(ball: Ball) -> Str {
+  :tennis   => "●"
+  :sponge   => "✚"
+  :football => "◆"
 }
 
 // A football's panels swap as it turns over.
 pub table ball_sprite(ball: Ball, is_turned: Bool) -> Sprite {
-  :tennis   | _     => ["yy", "yy"]
-  :sponge   | _     => [" p ", "ppp", " p "]
-  :football | false => ["wkw", "www", "kwk"]
-  :football | true  => ["kwk", "www", "wkw"]
+  :tennis   | _     => ["##", "##"]
+  :sponge   | _     => [" # ", "###", " # "]
+  :football | false => ["#k#", "###", "k#k"]
+  :football | true  => ["k#k", "###", "#k#"]
 }
 
 pub type Pose = stretched | gathered | sitting | lying

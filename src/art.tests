@@ -31,11 +31,11 @@ fn expect_apart(these: [Color], those: [Color]) {
 
 fn inks(sprite: Sprite) -> List<Color> { sprite.join("").bytes.filter_map(letter => ink(letter)) }
 
-test "the dots and streaks differ from the lawn, in every palette" { expect_apart([aim], grass) }
+test "the dots and streaks differ from the lawn, in every palette" { expect_apart([guide], grass) }
 
 test "all of every ball differs from the lawn and from her coat, in every palette" {
   ball = each(Ball.all)
-  expect_apart(inks(ball_sprite(ball, each(true, false))) + [symbol(ball).1], grass[..] + [gold])
+  expect_apart(inks(ball_sprite(ball, each(true, false))) + [ball_color(ball)], grass[..] + [gold])
 }
 
 test "all of every dog differs from the lawn and the blanket, hem included, in every palette" {

@@ -53,10 +53,11 @@ fn Scene.tint(edit self, x: Int, y: Int, color: Color) {
   @picture.tint(x - @left, y + verge, color)
 }
 
-fn Scene.stamp(edit self, sprite: Sprite, center: Spot, coat: Color? = none, facing: Int = 1) {
+// `fill` is the color of the sprite's `#` pixels.
+fn Scene.stamp(edit self, sprite: Sprite, center: Spot, fill: Color? = none, facing: Int = 1) {
   for y, row in sprite {
     for x, letter in row.bytes {
-      color = (if letter == '#' { coat } else { art.ink(letter) }) else continue
+      color = (if letter == '#' { fill } else { art.ink(letter) }) else continue
       @plot(center.x + (x - row.size / 2) * facing, center.y + y - sprite.size / 2, color)
     }
   }
@@ -97,7 +98,7 @@ fn Scene.paint_aim(edit self, outing: Outing) {
     ghost.roll(outing.park)
     if ghost.spot.squared_distance(last_dot) >= 8 {
       last_dot = ghost.spot
-      @plot(last_dot.x, last_dot.y, art.aim)
+      @plot(last_dot.x, last_dot.y, art.guide)
     }
   }
 }
@@ -130,7 +131,7 @@ fn Scene.paint_dog(edit self, spot: Spot, heading: Heading, pose: Pose, coat: Co
 
   // The balls hang under the muzzle, with the oldest in front.
   for place, kind in held {
-    @plot(spot.x + (3 - place) * facing, spot.y, art.symbol(kind).1)
+    @plot(spot.x + (3 - place) * facing, spot.y, art.ball_color(kind))
   }
 }
 
@@ -139,18 +140,18 @@ fn Scene.paint_streak(edit self, loose: Loose) {
   if not loose.is_rolling() { return }
   (spot, heading) = (loose.spot, loose.heading)
   for back in 1..=3 {
-    @plot(spot.x - back * heading.dx, spot.y - back * heading.dy, art.aim)
+    @plot(spot.x - back * heading.dx, spot.y - back * heading.dy, art.guide)
   }
 }
 
 fn Scene.paint_ball(edit self, loose: Loose) {
   is_turned = (loose.spot.x + 2 * loose.spot.y) / 4 % 2 == 1
-  @stamp(art.ball_sprite(loose.ball, is_turned), loose.spot)
+  @stamp(art.ball_sprite(loose.ball, is_turned), loose.spot, art.ball_color(loose.ball))
 }
 
 fn Scene.point_to_unseen_balls(self, edit frame: Frame, outing: Outing) {
   for (kind, spot) in outing.balls_out() {
-    (symbol, color) = art.symbol(kind)
+    (symbol, color) = (art.symbol(kind), art.ball_color(kind))
     (row, style) = ((spot.y + verge) / 2, Style { color, background: :black })
     if spot.x < @left { frame.put(0, row, "<{symbol}", style) }
     if spot.x >= @left + frame.columns { frame.put(frame.columns - 2, row, "{symbol}>", style) }

@@ -72,7 +72,7 @@ test "the dots show where her oldest ball really goes when it pops" {
   ])
   current.steer(heading)
   while current.mouth.held.size < 2 { current.tick() }
-  dots = spots_colored(current, [art.aim])
+  dots = spots_colored(current, [art.guide])
 
   current.tick()
   current.sit()
@@ -96,7 +96,7 @@ test "the dots end at the blanket, where the owner would catch the ball" {
   var current = staged(here, heap([:football, :football], here))
   current.steer(:east)
   while current.mouth.held.size < 2 { current.tick() }
-  expect spots_colored(current, [art.aim]).map(dot => dot.x) == [177, 180, 183]
+  expect spots_colored(current, [art.guide]).map(dot => dot.x) == [177, 180, 183]
 }
 
 test "an obstacle is on the screen exactly where she can't go" {
@@ -120,7 +120,7 @@ test "each rival is drawn where it is, with the ball that it has taken" {
   current.tick()
   at = each(0..3)
   expect spots_colored(current, [art.coat(Breed.all[at])]).has(spots[at])
-  expect spots_colored(current, [art.symbol(Ball.all[at]).1]).keys()
+  expect spots_colored(current, [art.ball_color(Ball.all[at])]).keys()
     == [Spot { x: spots[at].x - 3, y: 10 }]
 }
 
@@ -130,8 +130,8 @@ test "her oldest ball hangs in front, whichever way she faces" {
   var current = staged(here, heap([:tennis, :sponge], here))
   current.steer(heading)
   while current.mouth.held.size < 2 { current.tick() }
-  expect spots_colored(current, [art.symbol(:tennis).1]).keys() == [Spot { ..here, x: oldest_x }]
-  expect spots_colored(current, [art.symbol(:sponge).1]).keys() == [Spot { ..here, x: newest_x }]
+  expect spots_colored(current, [art.ball_color(:tennis)]).keys() == [Spot { ..here, x: oldest_x }]
+  expect spots_colored(current, [art.ball_color(:sponge)]).keys() == [Spot { ..here, x: newest_x }]
 }
 
 test "a ball has a streak behind it until it stops" {
@@ -154,7 +154,7 @@ test "a ball has a streak behind it until it stops" {
 }
 
 fn marks_east_of(current: Outing, from: Spot) -> List<Int> {
-  spots_colored(current, [art.aim]).map(spot => Int(spot.x)).filter(x => x > from.x)
+  spots_colored(current, [art.guide]).map(spot => Int(spot.x)).filter(x => x > from.x)
 }
 
 test "she's on the screen wherever she is, in a window of any width" (

@@ -18,7 +18,7 @@ const woof_ticks = 40
 fn seconds_left(outing: Outing) -> Int { outing.ticks_left.ceil_div(ticks_per_second) }
 
 pub fn ball_label(ball: Ball) -> Run {
-  (symbol, color) = art.symbol(ball)
+  (symbol, color) = (art.symbol(ball), art.ball_color(ball))
   Run { text: "{symbol} {ball.name} ", style: Style { color, background: :black } }
 }
 
@@ -50,12 +50,11 @@ pub fn scoreboard(outing: Outing) {
 
 // The whole park on one row.
 pub fn overview(edit frame: Frame, outing: Outing) {
-  frame.put(0, 0, "·".repeat(frame.columns), Style { color: art.aim, background: :black })
+  frame.put(0, 0, "·".repeat(frame.columns), Style { color: art.guide, background: :black })
   mark(edit frame, home, "⌂", art.blanket_hem)
   for other in outing.rivals { mark(edit frame, other.spot, "d", art.coat(other.breed)) }
   for (kind, spot) in outing.balls_out() {
-    (symbol, color) = art.symbol(kind)
-    mark(edit frame, spot, symbol, color)
+    mark(edit frame, spot, art.symbol(kind), art.ball_color(kind))
   }
 
   mark(edit frame, outing.retriever.spot, "@", art.gold)
