@@ -61,7 +61,7 @@ fn ask_for_room(edit app: App) {
 }
 
 fn offer_to_leave() {
-  if ui.is_pressed(:char('L')) or ui.is_pressed(:char('l')) { ui.quit() }
+  if is_letter_pressed('L') { ui.quit() }
 }
 
 // No key that's used for running closes a card, since one may be held as the whistle blows.
@@ -69,8 +69,10 @@ fn card(edit app: App, title: Str, keys: Str, contents: fn(App)) {
   ui.dialog(app.phase.name, title, width: :fixed(66), gap: 1, () => {
     contents(app)
     if ui.is_pressed(:enter) { app.proceed() }
-    if ui.is_pressed(:char('R')) or ui.is_pressed(:char('r')) { app.try_again() }
-    if ui.is_pressed(:char('B')) or ui.is_pressed(:char('b')) { app.open_book() }
+
+    // Every card takes these two, and App ignores each on the cards that don't offer it.
+    if is_letter_pressed('R') { app.try_again() }
+    if is_letter_pressed('B') { app.open_book() }
     offer_to_leave()
 
     // `ui.key_help` would show a small l, which looks like a 1.
@@ -109,7 +111,7 @@ fn key_help(outing: Outing) -> Text {
 fn run_outing(edit app: App) {
   if ui.every("tick", 1s / ticks_per_second) { app.tick() }
   if ui.is_pressed(:char(' ')) or ui.is_pressed(:char('5')) { app.sit() }
-  if ui.is_pressed(:char('F')) or ui.is_pressed(:char('f')) { app.bark() }
+  if is_letter_pressed('F') { app.bark() }
   if ui.is_pressed(:escape) { app.pause() }
   on_running_key(heading => app.steer(heading))
 }
@@ -117,8 +119,17 @@ fn run_outing(edit app: App) {
 fn on_running_key(handle: fn(Heading)) {
   ui.intercept_keys(event => {
     :key(key, :plain | :shift) = event else return false
-    lower: Key = if key is :char(letter) { :char(letter.lower_ascii()) } else { key }
-    handle(heading_for(lower) else return false)
+    handle(heading_for(as_small(key)) else return false)
     true
   })
+}
+
+fn is_letter_pressed(capital: Char) -> Bool {
+  key: Key = :char(capital)
+  ui.is_pressed(key) or ui.is_pressed(as_small(key))
+}
+
+// A capital does whatever its small letter does, for every key of the game.
+fn as_small(key: Key) -> Key {
+  if key is :char(letter) { :char(letter.lower_ascii()) } else { key }
 }
