@@ -151,6 +151,7 @@ pub fn App.retry_save(edit self) {
 
 // What the outing has scored. Its time goes by its own clock, which stops in a pause.
 pub fn App.scored(self) -> Scores {
+  claim result.is_possible_at(@level)
   claim result.balls_home == @outing.brought_home.size
   claim result.longest_juggle == @outing.tally().longest_juggle
   claim result.time

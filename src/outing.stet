@@ -188,7 +188,9 @@ pub fn Outing.is_over(self) -> Bool {
 
 pub fn Outing.tally(self) -> Tally {
   claim result.longest_juggle == @longest_juggle and result.balls_home == @brought_home.size
+  claim result.balls_home <= @collection.size
 
+  proof counts_add_up(self)
   Tally { longest_juggle: @longest_juggle, balls_home: @brought_home.size }
 }
 

@@ -141,6 +141,7 @@ spec fn Rival.has_moved_only_its_ball(self, before: Rival, found: [Loose], left:
 
 // A ball that it was about to drop has gone last. Otherwise it has taken out at most one.
 spec fn Rival.keeps_in_order(self, found: [Loose], left: [Loose]) -> Bool {
+  opaque
   if @activity is :carrying(ball, to) and @spot == to {
     left == found + [Loose.lying(ball, to)]
   } else {
