@@ -82,6 +82,32 @@ test "the results show the level's records, and say which are new" {
   expect game.state.book.is_open(2)
 }
 
+test "README.md's first outing runs as shown, if D comes within a couple of seconds" {
+  var game = new_game(7)
+  expect game.card().has("3 balls, 1 rival, 75 seconds. Get at least 3 home.")
+  game.press("\r")
+  game.wait(each(0, 20, 100))
+  expect game.commentary() == "Run over a ball to pick it up."
+  game.press("d")
+  for words in [
+    "Mouth ● tennis then ✚ sponge",
+    "Pop! Grab another while a ball is still rolling.",
+    "She's juggling!",
+    "The terrier has a ball!",
+  ] {
+    while game.state.phase == :playing and not game.screen().contains(words) { game.wait(1) }
+    expect game.screen().contains(words)
+  }
+
+  sit_out(edit game.state)
+  expect game.card().filter(line => not line.is_empty())[..4] == [
+    "She needs 3 home to go on. There's always tomorrow.",
+    "Longest juggle 8 record 8 New record",
+    "Balls home 0 of 3 record 0",
+    "Time no time record no time",
+  ]
+}
+
 // ---- The record book ----
 
 test "an empty book has level 1 marked and the rest locked, whatever Down, Esc and R do" {
