@@ -79,6 +79,7 @@ spec fn is_first_choice(park: Park, spots: [Spot], from: Spot, at: Int) -> Bool 
   }
 }
 
+// The same, for a target that's given by its spot.
 spec fn is_first_of_nearest(park: Park, spots: [Spot], from: Spot, target: Spot) -> Bool {
   any at, spot in spots { spot == target and is_first_choice(park, spots, from, at) }
 }
